@@ -1,0 +1,19 @@
+# Notes
+
+## Open questions about the spec
+- **How is a page's fullness measured?** We take the share of the page's height that its units need
+  when their lines are set as tightly as they can be. So a page can't be made "full enough" by
+  spreading a few units over many nearly empty lines.
+- **What if no layout is full enough?** We never refuse material for that. The last page may be
+  under the minimum, and so may a page that has no room for the next unit.
+- **What is best when some turns have to be hurried?** We take the fewest hurried turns, and only
+  then the least missing time. So one very hurried turn beats two slightly hurried ones.
+
+## Rules that must always hold
+1. Every unit appears once and in order, apart from marked previews.
+2. Nothing runs off the side or the foot of a page, and no page is emptier than I allowed.
+3. A break between facing pages never counts as a turn.
+4. A turn is flagged as hurried exactly when its pause is shorter than the time that a turn takes.
+5. If the fullness that I allow permits a layout with time for every turn, I get no hurried turns.
+6. A preview shows just what comes next. A hurried turn has one if it fits, and no other break does.
+7. My material is refused only if one of its units is larger than a page.
