@@ -36,3 +36,55 @@ fn least_heights(units: [Unit], settings: Settings, start: Size) -> List<Length>
 
   heights
 }
+
+// Breaks the units from `start` up to `end`, which have to fit on a page, into lines. They're the
+// most even lines if those fit, and otherwise lines that give up some evenness to save height.
+fn break_lines(units: [Unit], settings: Settings, start: Size, end: Size) -> List<Row> {
+  heights = least_heights(units, settings, start)
+  raggedness = least_raggedness(units, settings, start, end)
+
+  var rows = List<Row>(), room = settings.page_height, at = end
+  while at > start {
+    var best: Row? = none, least = F64.infinity(), row = Row { start: at, end: at }
+    while row.grow(units, settings, start) {
+      leaves_room = heights[row.start - start] + row.height <= room
+      total = raggedness[row.start - start] + row.raggedness(units, settings)
+
+      // A tie goes to the longer row, so that a unit with no width doesn't get a line to itself.
+      if leaves_room and (best is none or total <= least) {
+        best = row
+        least = total
+      }
+    }
+
+    chosen = best else panic("the units were measured to fit in the room that's left")
+    rows.push(chosen)
+    room -= chosen.height
+    at = chosen.start
+  }
+
+  rows.reversed()
+}
+
+// Returns the least raggedness that the lines of the first 0, 1, 2, … units from `start` can add up
+// to, whatever their height.
+fn least_raggedness(units: [Unit], settings: Settings, start: Size, end: Size) -> List<F64> {
+  var totals: List<F64> = [0.0]
+  for at in start + 1..end + 1 {
+    var least = F64.infinity(), row = Row { start: at, end: at }
+    while row.grow(units, settings, start) {
+      least = min(least, totals[row.start - start] + row.raggedness(units, settings))
+    }
+
+    totals.push(least)
+  }
+
+  totals
+}
+
+// The spare width is squared, so that several small gaps are better than one large one. The last
+// line of a paragraph, or of all the material, is expected to be short.
+fn Row.raggedness(self, units: [Unit], settings: Settings) -> F64 {
+  if @end == units.size or units[@end - 1].ends_line { return 0.0 }
+  F64(settings.page_width - @width).powi(2)
+}

@@ -23,3 +23,30 @@ test "nothing follows the end of a paragraph on its line" {
 test "a unit that's larger than the page fits nowhere" {
   expect least_heights(sized([each((11, 1), (1, 7))]), card, 0) == [0]
 }
+
+fn line_lengths(units: [Unit], settings: Settings, end: Size) -> List<Int> {
+  break_lines(units, settings, 0, end).map(row => row.end - row.start)
+}
+
+test "a loose page's units are spread evenly over its lines" {
+  units = List.filled(20, Unit { width: 2, height: 2 })
+  expect line_lengths(units, card, 12) == [4, 4, 4]
+  expect line_lengths(units, card, 6) == [3, 3]
+  expect line_lengths(units, card, 0) == []
+}
+
+test "the last line of a paragraph or of the material may be short" {
+  var units = List.filled(12, Unit { width: 2, height: 1 })
+  units[5].ends_line = true
+  expect line_lengths(units, card, 12) == [5, 1, 5, 1]
+}
+
+test "lines are uneven only if the even ones wouldn't fit" {
+  units = sized([(5, 1), (5, 4), (5, 4), (5, 1)])
+  expect line_lengths(units, Settings { ..card, page_height: 8 }, 4) == [2, 2]
+  expect line_lengths(units, Settings { ..card, page_height: 7 }, 4) == [1, 2, 1]
+}
+
+test "a unit with no width stays on a full line" {
+  expect line_lengths(sized([(10, 1), (0, 1)]), card, 2) == [2]
+}
