@@ -1,4 +1,4 @@
-const card = Settings { page_width: 10, page_height: 6 }
+const card = Settings { page_width: 10, page_height: 6, turn_time: 2s }
 
 fn sized(sizes: [(Length, Length)]) -> List<Unit> {
   sizes.map(((width, height)) => Unit { width, height })

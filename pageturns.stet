@@ -2,12 +2,13 @@
 
 pub module
 
-part lines
+part lines, planner
 
 // A distance, in a unit of the caller's choice, such as tenths of a millimeter.
 pub type Length = Int where 0 <= it <= 0xffff_ffff
 
 pub type Time = Duration where it >= 0s
+pub type Percent = Int where 0 <= it <= 100
 
 // A piece of material that's never split, such as a bar, a word or a step of a recipe.
 pub data Unit {
@@ -24,6 +25,11 @@ pub data Settings {
   // The part of a page that's inside its margins.
   page_width: Length,
   page_height: Length,
+  // A turn is hurried if its pause is shorter than this.
+  turn_time: Time,
+  // How much of a page's height its units have to need, with their lines set tightly. The last page
+  // may be emptier, and so may a page that has no room for the next unit.
+  min_fullness: Percent = 50,
 }
 
 // The units from `start` up to but not including `end`, by their positions in the caller's list.
@@ -36,4 +42,62 @@ pub fn Span.slice<T>(self, items: [T]) -> [T] {
   require @end <= items.size
 
   items[@start..@end]
+}
+
+pub data Line {
+  units: Span,
+  // The sum of the units' widths. The caller may stretch the line to the width of the page.
+  width: Length,
+  // The height of the tallest unit.
+  height: Length,
+}
+
+// What the reader does after a page. A hurried turn holds the time that its pause is short by.
+pub type Break = turn | hurried_turn(Duration) | end
+
+pub data Page { units: Span, lines: List<Line>, after: Break }
+
+// The position of the first unit that's wider or taller than a page.
+pub data UnitTooLarge { index: Size }
+
+UnitTooLarge is Shown {
+  fn text(self) -> Text { "the unit at index {@index} is wider or taller than a page" }
+}
+
+// Lays the units out, with as few hurried turns as the settings permit.
+pub fn paginate(units: [Unit], settings: Settings) -> List<Page> fails UnitTooLarge {
+  if units.find_where(unit => not unit.fits_page(settings)) is some(index) {
+    fail UnitTooLarge { index }
+  }
+
+  plans = plan_pages(units, settings)
+  var pages = List<Page>(), start: Size = 0
+  while start < units.size {
+    end = plans[start].end
+    pages.push(set_page(units, settings, start, end))
+    start = end
+  }
+
+  pages
+}
+
+fn Unit.fits_page(self, settings: Settings) -> Bool {
+  @width <= settings.page_width and @height <= settings.page_height
+}
+
+fn set_page(units: [Unit], settings: Settings, start: Size, end: Size) -> Page {
+  lines = break_lines(units, settings, start, end).map(row => Line {
+    units: Span { start: row.start, end: row.end },
+    width: row.width,
+    height: row.height,
+  })
+
+  Page { units: Span { start, end }, lines, after: break_at(units, settings, end) }
+}
+
+// What follows a page that ends just before the unit at `end`.
+fn break_at(units: [Unit], settings: Settings, end: Size) -> Break {
+  if end == units.size { return :end }
+  pause = units[end - 1].pause
+  if pause < settings.turn_time { :hurried_turn(settings.turn_time - pause) } else { :turn }
 }

@@ -1,0 +1,70 @@
+// A page holds four lines of one bar each.
+const sheet = Settings { page_width: 10, page_height: 4, turn_time: 2s }
+
+// Makes a bar for each digit, which is the pause after it in seconds.
+fn bars(pauses: Str) -> List<Unit> {
+  pauses.bytes.map(digit => Unit { width: 10, height: 1, pause: Int(digit - '0') * 1s })
+}
+
+// Lays some bars out, and writes their pauses with / for a turn and ! for a hurried one.
+fn sketch(pauses: Str, settings: Settings) -> Text {
+  var text = ""
+  for page in paginate(bars(pauses), settings) {
+    text.add(pauses[page.units.start..page.units.end])
+    text.add(match page.after {
+      :turn => " / "
+      :hurried_turn(_) => " ! "
+      :end => ""
+    })
+  }
+
+  text
+}
+
+test "pages are full when any turn will do" {
+  expect sketch("999999999", sheet) == "9999 / 9999 / 9"
+  expect sketch("0000", sheet) == "0000"
+  expect sketch("", sheet) == ""
+}
+
+test "a page is loosened to put its turn in a pause that's just long enough" {
+  expect sketch("021100", sheet) == "02 / 1100"
+}
+
+test "an early turn is taken if a later one depends on it" {
+  expect sketch("009990000", sheet) == "009 / 99 / 0000"
+}
+
+test "a page is never looser than is allowed, even to save a turn" {
+  expect sketch("90010", Settings { ..sheet, min_fullness: 25 }) == "9 / 0010"
+  expect sketch("90010", Settings { ..sheet, min_fullness: 26 }) == "9001 ! 0"
+}
+
+test "a page may be under the minimum if the next unit doesn't fit on it" {
+  units = [Unit { width: 10, height: 1, pause: 2s }, Unit { width: 10, height: 4 }]
+  pages = paginate(units, Settings { ..sheet, min_fullness: 100 })
+  expect pages.map(page => page.after) == [:turn, :end]
+}
+
+test "a turn that has to be hurried takes the longest pause, and says what it's short by" {
+  pages = paginate(bars("001000"), sheet)
+  expect pages.map(page => (page.units.end, page.after)) == [(3, :hurried_turn(1s)), (6, :end)]
+}
+
+test "of two layouts that look alike, the one with the longer pause wins" {
+  expect sketch("00920020000", sheet) == "009 / 2002 / 0000"
+  expect sketch("00290020000", sheet) == "0029 / 002 / 0000"
+}
+
+test "a unit that's larger than a page is refused" {
+  large = each(Unit { width: 11, height: 1 }, Unit { width: 1, height: 5 })
+  expect paginate(bars("00") + [large, large], sheet) fails UnitTooLarge { index: 2 }
+  expect "{UnitTooLarge { index: 2 }}" == "the unit at index 2 is wider or taller than a page"
+}
+
+test "a line gives its units and its size" {
+  words = [Unit { width: 4, height: 1 }, Unit { width: 5, height: 2 }, Unit { width: 3, height: 1 }]
+  lines = paginate(words, sheet)[0].lines
+  expect lines.map(line => (line.width, line.height)) == [(9, 2), (3, 1)]
+  expect lines[0].units.slice(["Good", "night", "all"]) == ["Good", "night"]
+}

@@ -1,0 +1,89 @@
+// Chooses where each page ends. The best way to lay out the rest of the material doesn't depend on
+// the pages before it, so the planner works backward from the end, and tries every page once.
+
+part of pageturns
+
+// What's wrong with some pages. Costs are compared field by field, so the worst fault comes first.
+data Cost {
+  hurried_turns: Int = 0,
+  missing_time: Duration = 0s,
+  pages: Int = 0,
+  // The sum of the squares of the pages' spare areas, which is least when they share it evenly.
+  looseness: F64 = 0.0,
+  // The pauses at the turns, negated, so that a tie goes to the longer ones.
+  haste: Duration = 0s,
+}
+
+fn Cost.is_below(self, other: Cost) -> Bool {
+  if @hurried_turns != other.hurried_turns { return @hurried_turns < other.hurried_turns }
+  if @missing_time != other.missing_time { return @missing_time < other.missing_time }
+  if @pages != other.pages { return @pages < other.pages }
+  if @looseness != other.looseness { return @looseness < other.looseness }
+  @haste < other.haste
+}
+
+// The best layout from some unit on: where its first page ends, and what all of its pages cost.
+data Plan { end: Size, cost: Cost }
+
+// A page that the planner is trying.
+data Trial { end: Size, spare_area: F64 }
+
+// Returns the plan from each unit, and an empty one for the end of the material.
+fn plan_pages(units: [Unit], settings: Settings) -> List<Plan> {
+  var plans = List.filled(units.size + 1, Plan { end: units.size, cost: Cost {} })
+  for start in reverse 0..units.size {
+    trials = allowed_pages(units, settings, start)
+    plans[start] = best_plan(units, settings, trials, plans)
+  }
+
+  plans
+}
+
+// Returns each page from `start` that fits and is full enough, from the shortest to the longest.
+fn allowed_pages(units: [Unit], settings: Settings, start: Size) -> List<Trial> {
+  heights = least_heights(units, settings, start)
+  var trials = List<Trial>(), spare_area = F64(settings.page_width) * F64(settings.page_height)
+  for count in 1..heights.size {
+    unit = units[start + count - 1]
+    spare_area -= F64(unit.width) * F64(unit.height)
+
+    // The longest page is always allowed, so there's always a layout.
+    is_longest = count == heights.size - 1
+    if is_longest or heights[count] * 100 >= settings.min_fullness * settings.page_height {
+      trials.push(Trial { end: start + count, spare_area })
+    }
+  }
+
+  trials
+}
+
+fn best_plan(units: [Unit], settings: Settings, trials: [Trial], plans: [Plan]) -> Plan {
+  var best: Plan? = none
+  for trial in trials {
+    cost = cost_with(units, settings, trial, plans[trial.end].cost)
+    if best is some(plan) and plan.cost.is_below(cost) { continue }
+    best = Plan { end: trial.end, cost }
+  }
+
+  best else panic("every unit fits on a page")
+}
+
+// The cost of a page together with the pages after it, which cost `rest`.
+fn cost_with(units: [Unit], settings: Settings, trial: Trial, rest: Cost) -> Cost {
+  var cost = rest
+  cost.pages += 1
+
+  // The last page is expected to be short.
+  if trial.end < units.size { cost.looseness += trial.spare_area.powi(2) }
+
+  match break_at(units, settings, trial.end) {
+    :turn => cost.haste -= units[trial.end - 1].pause
+    :hurried_turn(missing) => {
+      cost.hurried_turns += 1
+      cost.missing_time += missing
+    }
+    :end => {}
+  }
+
+  cost
+}
