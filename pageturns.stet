@@ -21,12 +21,17 @@ pub data Unit {
   ends_line: Bool = false,
 }
 
+// Which pages the reader sees together. Spreads are pages 1 and 2, then 3 and 4, and so on. A
+// booklet shows page 1 alone, and then 2 and 3.
+pub type View = single | spreads | booklet
+
 pub data Settings {
   // The part of a page that's inside its margins.
   page_width: Length,
   page_height: Length,
   // A turn is hurried if its pause is shorter than this.
   turn_time: Time,
+  view: View = :single,
   // How much of a page's height its units have to need, with their lines set tightly. The last page
   // may be emptier, and so may a page that has no room for the next unit.
   min_fullness: Percent = 50,
@@ -52,8 +57,9 @@ pub data Line {
   height: Length,
 }
 
-// What the reader does after a page. A hurried turn holds the time that its pause is short by.
-pub type Break = turn | hurried_turn(Duration) | end
+// What follows a page. After `facing` the next page is already in view. A hurried turn holds the
+// time that its pause is short by.
+pub type Break = facing | turn | hurried_turn(Duration) | end
 
 pub data Page { units: Span, lines: List<Line>, after: Break }
 
@@ -71,11 +77,12 @@ pub fn paginate(units: [Unit], settings: Settings) -> List<Page> fails UnitTooLa
   }
 
   plans = plan_pages(units, settings)
-  var pages = List<Page>(), start: Size = 0
+  var pages = List<Page>(), start: Size = 0, side = settings.view.first_side()
   while start < units.size {
-    end = plans[start].end
-    pages.push(set_page(units, settings, start, end))
+    end = plans[start].on(side).end
+    pages.push(set_page(units, settings, side, start, end))
     start = end
+    side = settings.view.side_after(side)
   }
 
   pages
@@ -85,19 +92,31 @@ fn Unit.fits_page(self, settings: Settings) -> Bool {
   @width <= settings.page_width and @height <= settings.page_height
 }
 
-fn set_page(units: [Unit], settings: Settings, start: Size, end: Size) -> Page {
+// Only a right-hand page is turned, so a page that's seen alone counts as one.
+type Side = left | right
+
+fn View.first_side(self) -> Side {
+  if self is :spreads { :left } else { :right }
+}
+
+fn View.side_after(self, side: Side) -> Side {
+  if self is :single or side is :left { :right } else { :left }
+}
+
+fn set_page(units: [Unit], settings: Settings, side: Side, start: Size, end: Size) -> Page {
   lines = break_lines(units, settings, start, end).map(row => Line {
     units: Span { start: row.start, end: row.end },
     width: row.width,
     height: row.height,
   })
 
-  Page { units: Span { start, end }, lines, after: break_at(units, settings, end) }
+  Page { units: Span { start, end }, lines, after: break_at(units, settings, side, end) }
 }
 
 // What follows a page that ends just before the unit at `end`.
-fn break_at(units: [Unit], settings: Settings, end: Size) -> Break {
+fn break_at(units: [Unit], settings: Settings, side: Side, end: Size) -> Break {
   if end == units.size { return :end }
+  if side is :left { return :facing }
   pause = units[end - 1].pause
   if pause < settings.turn_time { :hurried_turn(settings.turn_time - pause) } else { :turn }
 }

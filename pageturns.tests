@@ -1,17 +1,21 @@
 // A page holds four lines of one bar each.
 const sheet = Settings { page_width: 10, page_height: 4, turn_time: 2s }
+const spreads = Settings { ..sheet, view: :spreads }
+const booklet = Settings { ..sheet, view: :booklet }
 
 // Makes a bar for each digit, which is the pause after it in seconds.
 fn bars(pauses: Str) -> List<Unit> {
   pauses.bytes.map(digit => Unit { width: 10, height: 1, pause: Int(digit - '0') * 1s })
 }
 
-// Lays some bars out, and writes their pauses with / for a turn and ! for a hurried one.
+// Lays some bars out, and writes their pauses with | between facing pages, / for a turn and ! for a
+// hurried one.
 fn sketch(pauses: Str, settings: Settings) -> Text {
   var text = ""
   for page in paginate(bars(pauses), settings) {
     text.add(pauses[page.units.start..page.units.end])
     text.add(match page.after {
+      :facing => " | "
       :turn => " / "
       :hurried_turn(_) => " ! "
       :end => ""
@@ -67,4 +71,14 @@ test "a line gives its units and its size" {
   lines = paginate(words, sheet)[0].lines
   expect lines.map(line => (line.width, line.height)) == [(9, 2), (3, 1)]
   expect lines[0].units.slice(["Good", "night", "all"]) == ["Good", "night"]
+}
+
+test "a break between facing pages needs no pause" {
+  expect sketch("00000000", spreads) == "0000 | 0000"
+  expect sketch("0000090000", spreads) == "000 | 009 / 0000"
+  expect sketch("000000000", spreads) == "0000 | 0000 ! 0"
+}
+
+test "a booklet's first page is turned, and its second faces its third" {
+  expect sketch("00900000000", booklet) == "009 / 0000 | 0000"
 }

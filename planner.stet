@@ -1,5 +1,6 @@
-// Chooses where each page ends. The best way to lay out the rest of the material doesn't depend on
-// the pages before it, so the planner works backward from the end, and tries every page once.
+// Chooses where each page ends. The best way to lay out the rest of the material depends only on
+// which side its first page is on. So the planner works backward from the end, and keeps the best
+// plan from each unit for each side.
 
 part of pageturns
 
@@ -25,15 +26,23 @@ fn Cost.is_below(self, other: Cost) -> Bool {
 // The best layout from some unit on: where its first page ends, and what all of its pages cost.
 data Plan { end: Size, cost: Cost }
 
+data Plans { left: Plan, right: Plan }
+
+fn Plans.on(self, side: Side) -> Plan {
+  if side is :left { @left } else { @right }
+}
+
 // A page that the planner is trying.
 data Trial { end: Size, spare_area: F64 }
 
-// Returns the plan from each unit, and an empty one for the end of the material.
-fn plan_pages(units: [Unit], settings: Settings) -> List<Plan> {
-  var plans = List.filled(units.size + 1, Plan { end: units.size, cost: Cost {} })
+// Returns the plans from each unit, and empty ones for the end of the material.
+fn plan_pages(units: [Unit], settings: Settings) -> List<Plans> {
+  done = Plan { end: units.size, cost: Cost {} }
+  var plans = List.filled(units.size + 1, Plans { left: done, right: done })
   for start in reverse 0..units.size {
     trials = allowed_pages(units, settings, start)
-    plans[start] = best_plan(units, settings, trials, plans)
+    plans[start].left = best_plan(units, settings, :left, trials, plans)
+    plans[start].right = best_plan(units, settings, :right, trials, plans)
   }
 
   plans
@@ -57,10 +66,17 @@ fn allowed_pages(units: [Unit], settings: Settings, start: Size) -> List<Trial> 
   trials
 }
 
-fn best_plan(units: [Unit], settings: Settings, trials: [Trial], plans: [Plan]) -> Plan {
+fn best_plan(
+  units: [Unit],
+  settings: Settings,
+  side: Side,
+  trials: [Trial],
+  plans: [Plans],
+) -> Plan {
+  next_side = settings.view.side_after(side)
   var best: Plan? = none
   for trial in trials {
-    cost = cost_with(units, settings, trial, plans[trial.end].cost)
+    cost = cost_with(units, settings, side, trial, plans[trial.end].on(next_side).cost)
     if best is some(plan) and plan.cost.is_below(cost) { continue }
     best = Plan { end: trial.end, cost }
   }
@@ -69,20 +85,20 @@ fn best_plan(units: [Unit], settings: Settings, trials: [Trial], plans: [Plan]) 
 }
 
 // The cost of a page together with the pages after it, which cost `rest`.
-fn cost_with(units: [Unit], settings: Settings, trial: Trial, rest: Cost) -> Cost {
+fn cost_with(units: [Unit], settings: Settings, side: Side, trial: Trial, rest: Cost) -> Cost {
   var cost = rest
   cost.pages += 1
 
   // The last page is expected to be short.
   if trial.end < units.size { cost.looseness += trial.spare_area.powi(2) }
 
-  match break_at(units, settings, trial.end) {
+  match break_at(units, settings, side, trial.end) {
     :turn => cost.haste -= units[trial.end - 1].pause
     :hurried_turn(missing) => {
       cost.hurried_turns += 1
       cost.missing_time += missing
     }
-    :end => {}
+    :facing | :end => {}
   }
 
   cost
