@@ -35,6 +35,8 @@ pub data Settings {
   // How much of a page's height its units have to need, with their lines set tightly. The last page
   // may be emptier, and so may a page that has no room for the next unit.
   min_fullness: Percent = 50,
+  // Whether a right-hand page may be left blank to move a turn. A single page never is.
+  allows_blanks: Bool = true,
 }
 
 // The units from `start` up to but not including `end`, by their positions in the caller's list.
@@ -62,6 +64,8 @@ pub data Line {
 pub type Break = facing | turn | hurried_turn(Duration) | end
 
 pub data Page { units: Span, lines: List<Line>, after: Break }
+
+pub fn Page.is_blank(self) -> Bool { @units.is_empty() }
 
 // The position of the first unit that's wider or taller than a page.
 pub data UnitTooLarge { index: Size }
@@ -117,6 +121,9 @@ fn set_page(units: [Unit], settings: Settings, side: Side, start: Size, end: Siz
 fn break_at(units: [Unit], settings: Settings, side: Side, end: Size) -> Break {
   if end == units.size { return :end }
   if side is :left { return :facing }
+
+  // A blank first page is turned before the performance begins.
+  if end == 0 { return :turn }
   pause = units[end - 1].pause
   if pause < settings.turn_time { :hurried_turn(settings.turn_time - pause) } else { :turn }
 }

@@ -8,12 +8,12 @@ fn bars(pauses: Str) -> List<Unit> {
   pauses.bytes.map(digit => Unit { width: 10, height: 1, pause: Int(digit - '0') * 1s })
 }
 
-// Lays some bars out, and writes their pauses with | between facing pages, / for a turn and ! for a
-// hurried one.
+// Lays some bars out, and writes their pauses with _ for a blank page, | between facing pages, /
+// for a turn and ! for a hurried one.
 fn sketch(pauses: Str, settings: Settings) -> Text {
   var text = ""
   for page in paginate(bars(pauses), settings) {
-    text.add(pauses[page.units.start..page.units.end])
+    text.add(if page.is_blank() { "_" } else { pauses[page.units.start..page.units.end] })
     text.add(match page.after {
       :facing => " | "
       :turn => " / "
@@ -81,4 +81,17 @@ test "a break between facing pages needs no pause" {
 
 test "a booklet's first page is turned, and its second faces its third" {
   expect sketch("00900000000", booklet) == "009 / 0000 | 0000"
+}
+
+test "a page is left blank to bring a turn forward" {
+  expect sketch("00900000000", spreads) == "009 | _ / 0000 | 0000"
+  expect sketch("00900000000", Settings { ..spreads, allows_blanks: false }) == "0090 | 0000 ! 000"
+}
+
+test "a booklet starts with a blank page if that saves a hurried turn" {
+  expect sketch("00000000", booklet) == "_ / 0000 | 0000"
+}
+
+test "looser pages are better than a blank one" {
+  expect sketch("000900000000", spreads) == "00 | 09 / 0000 | 0000"
 }

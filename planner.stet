@@ -8,6 +8,7 @@ part of pageturns
 data Cost {
   hurried_turns: Int = 0,
   missing_time: Duration = 0s,
+  blanks: Int = 0,
   pages: Int = 0,
   // The sum of the squares of the pages' spare areas, which is least when they share it evenly.
   looseness: F64 = 0.0,
@@ -18,6 +19,7 @@ data Cost {
 fn Cost.is_below(self, other: Cost) -> Bool {
   if @hurried_turns != other.hurried_turns { return @hurried_turns < other.hurried_turns }
   if @missing_time != other.missing_time { return @missing_time < other.missing_time }
+  if @blanks != other.blanks { return @blanks < other.blanks }
   if @pages != other.pages { return @pages < other.pages }
   if @looseness != other.looseness { return @looseness < other.looseness }
   @haste < other.haste
@@ -33,15 +35,22 @@ fn Plans.on(self, side: Side) -> Plan {
 }
 
 // A page that the planner is trying.
-data Trial { end: Size, spare_area: F64 }
+data Trial { start: Size, end: Size, spare_area: F64 }
 
 // Returns the plans from each unit, and empty ones for the end of the material.
 fn plan_pages(units: [Unit], settings: Settings) -> List<Plans> {
   done = Plan { end: units.size, cost: Cost {} }
   var plans = List.filled(units.size + 1, Plans { left: done, right: done })
   for start in reverse 0..units.size {
-    trials = allowed_pages(units, settings, start)
+    var trials = allowed_pages(units, settings, start)
     plans[start].left = best_plan(units, settings, :left, trials, plans)
+
+    // A blank on the left would do nothing that one on the right can't. This one leads to the plan
+    // that was just made.
+    if settings.allows_blanks and settings.view is not :single {
+      trials.push(Trial { start, end: start, spare_area: settings.page_area() })
+    }
+
     plans[start].right = best_plan(units, settings, :right, trials, plans)
   }
 
@@ -51,7 +60,7 @@ fn plan_pages(units: [Unit], settings: Settings) -> List<Plans> {
 // Returns each page from `start` that fits and is full enough, from the shortest to the longest.
 fn allowed_pages(units: [Unit], settings: Settings, start: Size) -> List<Trial> {
   heights = least_heights(units, settings, start)
-  var trials = List<Trial>(), spare_area = F64(settings.page_width) * F64(settings.page_height)
+  var trials = List<Trial>(), spare_area = settings.page_area()
   for count in 1..heights.size {
     unit = units[start + count - 1]
     spare_area -= F64(unit.width) * F64(unit.height)
@@ -59,12 +68,14 @@ fn allowed_pages(units: [Unit], settings: Settings, start: Size) -> List<Trial> 
     // The longest page is always allowed, so there's always a layout.
     is_longest = count == heights.size - 1
     if is_longest or heights[count] * 100 >= settings.min_fullness * settings.page_height {
-      trials.push(Trial { end: start + count, spare_area })
+      trials.push(Trial { start, end: start + count, spare_area })
     }
   }
 
   trials
 }
+
+fn Settings.page_area(self) -> F64 { F64(@page_width) * F64(@page_height) }
 
 fn best_plan(
   units: [Unit],
@@ -88,12 +99,13 @@ fn best_plan(
 fn cost_with(units: [Unit], settings: Settings, side: Side, trial: Trial, rest: Cost) -> Cost {
   var cost = rest
   cost.pages += 1
+  if trial.start == trial.end { cost.blanks += 1 }
 
   // The last page is expected to be short.
   if trial.end < units.size { cost.looseness += trial.spare_area.powi(2) }
 
   match break_at(units, settings, side, trial.end) {
-    :turn => cost.haste -= units[trial.end - 1].pause
+    :turn => if trial.end > 0 { cost.haste -= units[trial.end - 1].pause }
     :hurried_turn(missing) => {
       cost.hurried_turns += 1
       cost.missing_time += missing
