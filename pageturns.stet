@@ -37,6 +37,8 @@ pub data Settings {
   min_fullness: Percent = 50,
   // Whether a right-hand page may be left blank to move a turn. A single page never is.
   allows_blanks: Bool = true,
+  // The most units that are previewed before a hurried turn. Zero turns previews off.
+  max_preview: Size = 2,
 }
 
 // The units from `start` up to but not including `end`, by their positions in the caller's list.
@@ -53,9 +55,11 @@ pub fn Span.slice<T>(self, items: [T]) -> [T] {
 
 pub data Line {
   units: Span,
-  // The sum of the units' widths. The caller may stretch the line to the width of the page.
+  // The part of the page's preview that's on this line, after its units. It's usually empty.
+  preview: Span,
+  // The sum of the widths of both. The caller may stretch the line to the width of the page.
   width: Length,
-  // The height of the tallest unit.
+  // The height of the tallest unit in either.
   height: Length,
 }
 
@@ -63,8 +67,15 @@ pub data Line {
 // time that its pause is short by.
 pub type Break = facing | turn | hurried_turn(Duration) | end
 
-pub data Page { units: Span, lines: List<Line>, after: Break }
+pub data Page {
+  units: Span,
+  // The units just after a hurried turn, which are shown here as well as in their own place.
+  preview: Span,
+  lines: List<Line>,
+  after: Break,
+}
 
+// A blank page has no units of its own, but it may have a preview.
 pub fn Page.is_blank(self) -> Bool { @units.is_empty() }
 
 // The position of the first unit that's wider or taller than a page.
@@ -108,13 +119,26 @@ fn View.side_after(self, side: Side) -> Side {
 }
 
 fn set_page(units: [Unit], settings: Settings, side: Side, start: Size, end: Size) -> Page {
-  lines = break_lines(units, settings, start, end).map(row => Line {
-    units: Span { start: row.start, end: row.end },
+  after = break_at(units, settings, side, end)
+  heights = least_heights(units, settings, start)
+  longest_end = start + heights.size - 1
+  preview_size = if after is :hurried_turn(_) {
+    min(settings.max_preview, longest_end - end)
+  } else {
+    0
+  }
+
+  preview = Span { start: end, end: end + preview_size }
+
+  // The preview flows on from the page's own units, so a line may have some of each.
+  lines = break_lines(units, settings, start, preview.end).map(row => Line {
+    units: Span { start: min(row.start, end), end: min(row.end, end) },
+    preview: Span { start: max(row.start, end), end: max(row.end, end) },
     width: row.width,
     height: row.height,
   })
 
-  Page { units: Span { start, end }, lines, after: break_at(units, settings, side, end) }
+  Page { units: Span { start, end }, preview, lines, after }
 }
 
 // What follows a page that ends just before the unit at `end`.

@@ -8,12 +8,13 @@ fn bars(pauses: Str) -> List<Unit> {
   pauses.bytes.map(digit => Unit { width: 10, height: 1, pause: Int(digit - '0') * 1s })
 }
 
-// Lays some bars out, and writes their pauses with _ for a blank page, | between facing pages, /
-// for a turn and ! for a hurried one.
+// Lays some bars out, and writes their pauses with _ for a blank page, ( ) around a preview, |
+// between facing pages, / for a turn and ! for a hurried one.
 fn sketch(pauses: Str, settings: Settings) -> Text {
   var text = ""
   for page in paginate(bars(pauses), settings) {
     text.add(if page.is_blank() { "_" } else { pauses[page.units.start..page.units.end] })
+    if not page.preview.is_empty() { text.add("({pauses[page.preview.start..page.preview.end]})") }
     text.add(match page.after {
       :facing => " | "
       :turn => " / "
@@ -76,7 +77,7 @@ test "a line gives its units and its size" {
 test "a break between facing pages needs no pause" {
   expect sketch("00000000", spreads) == "0000 | 0000"
   expect sketch("0000090000", spreads) == "000 | 009 / 0000"
-  expect sketch("000000000", spreads) == "0000 | 0000 ! 0"
+  expect sketch("000000000", spreads) == "0000 | 000(0) ! 00"
 }
 
 test "a booklet's first page is turned, and its second faces its third" {
@@ -85,7 +86,8 @@ test "a booklet's first page is turned, and its second faces its third" {
 
 test "a page is left blank to bring a turn forward" {
   expect sketch("00900000000", spreads) == "009 | _ / 0000 | 0000"
-  expect sketch("00900000000", Settings { ..spreads, allows_blanks: false }) == "0090 | 0000 ! 000"
+  expect sketch("00900000000", Settings { ..spreads, allows_blanks: false })
+    == "0090 | 000(0) ! 0000"
 }
 
 test "a booklet starts with a blank page if that saves a hurried turn" {
@@ -94,4 +96,36 @@ test "a booklet starts with a blank page if that saves a hurried turn" {
 
 test "looser pages are better than a blank one" {
   expect sketch("000900000000", spreads) == "00 | 09 / 0000 | 0000"
+}
+
+test "a hurried turn has as long a preview as fits and is allowed" {
+  expect sketch("010009", sheet) == "01(00) ! 0009"
+  expect sketch("010009", Settings { ..sheet, max_preview: 1 }) == "01(0) ! 0009"
+  expect sketch("010009", Settings { ..sheet, max_preview: 99 }) == "01(00) ! 0009"
+  expect sketch("010009", Settings { ..sheet, max_preview: 0 }) == "01 ! 0009"
+}
+
+test "room is left for a preview, unless that makes the turns more hurried" {
+  expect sketch("0000000", sheet) == "000(0) ! 0000"
+  expect sketch("0000000", Settings { ..sheet, max_preview: 0 }) == "0000 ! 000"
+  expect sketch("0001000", sheet) == "0001 ! 000"
+  expect sketch("00000000", sheet) == "0000 ! 0000"
+}
+
+test "a blank page before a hurried turn holds its preview" {
+  expect sketch("00100000000", spreads) == "001 | _(00) ! 0000 | 0000"
+}
+
+test "a preview may share a line with the page's last units" {
+  word = Unit { width: 3, height: 4 }
+  [page, _] =
+    paginate([word, Unit { ..word, pause: 1s }, word, word], sheet) else panic("two pages")
+  expect page.lines == [
+    Line {
+      units: Span { start: 0, end: 2 },
+      preview: Span { start: 2, end: 3 },
+      width: 9,
+      height: 4,
+    },
+  ]
 }

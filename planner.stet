@@ -9,6 +9,7 @@ data Cost {
   hurried_turns: Int = 0,
   missing_time: Duration = 0s,
   blanks: Int = 0,
+  missing_previews: Int = 0,
   pages: Int = 0,
   // The sum of the squares of the pages' spare areas, which is least when they share it evenly.
   looseness: F64 = 0.0,
@@ -20,6 +21,10 @@ fn Cost.is_below(self, other: Cost) -> Bool {
   if @hurried_turns != other.hurried_turns { return @hurried_turns < other.hurried_turns }
   if @missing_time != other.missing_time { return @missing_time < other.missing_time }
   if @blanks != other.blanks { return @blanks < other.blanks }
+  if @missing_previews != other.missing_previews {
+    return @missing_previews < other.missing_previews
+  }
+
   if @pages != other.pages { return @pages < other.pages }
   if @looseness != other.looseness { return @looseness < other.looseness }
   @haste < other.haste
@@ -35,7 +40,7 @@ fn Plans.on(self, side: Side) -> Plan {
 }
 
 // A page that the planner is trying.
-data Trial { start: Size, end: Size, spare_area: F64 }
+data Trial { start: Size, end: Size, spare_area: F64, has_room_for_more: Bool }
 
 // Returns the plans from each unit, and empty ones for the end of the material.
 fn plan_pages(units: [Unit], settings: Settings) -> List<Plans> {
@@ -48,7 +53,12 @@ fn plan_pages(units: [Unit], settings: Settings) -> List<Plans> {
     // A blank on the left would do nothing that one on the right can't. This one leads to the plan
     // that was just made.
     if settings.allows_blanks and settings.view is not :single {
-      trials.push(Trial { start, end: start, spare_area: settings.page_area() })
+      trials.push(Trial {
+        start,
+        end: start,
+        spare_area: settings.page_area(),
+        has_room_for_more: true,
+      })
     }
 
     plans[start].right = best_plan(units, settings, :right, trials, plans)
@@ -68,7 +78,12 @@ fn allowed_pages(units: [Unit], settings: Settings, start: Size) -> List<Trial> 
     // The longest page is always allowed, so there's always a layout.
     is_longest = count == heights.size - 1
     if is_longest or heights[count] * 100 >= settings.min_fullness * settings.page_height {
-      trials.push(Trial { start, end: start + count, spare_area })
+      trials.push(Trial {
+        start,
+        end: start + count,
+        spare_area,
+        has_room_for_more: not is_longest,
+      })
     }
   }
 
@@ -109,6 +124,7 @@ fn cost_with(units: [Unit], settings: Settings, side: Side, trial: Trial, rest: 
     :hurried_turn(missing) => {
       cost.hurried_turns += 1
       cost.missing_time += missing
+      if settings.max_preview > 0 and not trial.has_room_for_more { cost.missing_previews += 1 }
     }
     :facing | :end => {}
   }
