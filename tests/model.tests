@@ -1,0 +1,181 @@
+// Compares the package with a search through every layout. The search is written from the rules in
+// NOTES.md, and calls nothing of the package's.
+import pageturns { Break, Page, Settings, Span, Unit, UnitTooLarge, View, paginate }
+import random
+
+test "small pieces keep every rule, and no layout is less hurried" (seed: u64) {
+  var rng = random.new(seed)
+  for _ in 0..20 {
+    settings = random_settings(edit rng)
+    units = List.filled_by(rng.below(10), _ => random_unit(edit rng, settings))
+    pages = paginate(units, settings)
+    expect_rules(units, settings, pages)
+
+    layouts = all_layouts(units, settings, [])
+    expect layouts.map(spans => faults(units, settings, spans)).min()
+      == faults(units, settings, pages.map(page => page.units))
+  }
+}
+
+// These values reach the ends of their types' ranges.
+test "any material is refused for an oversized unit, or else laid out" (
+  units: List<Unit>,
+  settings: Settings,
+) {
+  oversized =
+    units.find_where(unit => unit.width > settings.page_width or unit.height > settings.page_height)
+  if oversized is some(first) {
+    expect paginate(units, settings) fails UnitTooLarge { index: first }
+  }
+
+  few = units.first_items(10)
+  roomy = Settings {
+    ..settings,
+    page_width: max(settings.page_width, few.map(unit => unit.width).max() else 0),
+    page_height: max(settings.page_height, few.map(unit => unit.height).max() else 0),
+  }
+
+  expect_rules(few, roomy, paginate(few, roomy))
+}
+
+fn random_settings(edit rng: random.Rng) -> Settings {
+  Settings {
+    page_width: 1 + rng.below(6),
+    page_height: 1 + rng.below(6),
+    turn_time: rng.below(5) * 1s,
+    view: View.all[rng.below(3)],
+    min_fullness: rng.below(11) * 10,
+    allows_blanks: rng.below(3) > 0,
+    max_preview: rng.below(4),
+  }
+}
+
+fn random_unit(edit rng: random.Rng, settings: Settings) -> Unit {
+  Unit {
+    width: rng.below(settings.page_width + 1),
+    height: rng.below(settings.page_height + 1),
+    pause: rng.below(4) * 1s,
+    ends_line: rng.below(5) == 0,
+  }
+}
+
+fn expect_rules(units: [Unit], settings: Settings, pages: [Page]) {
+  expect pages.flat_map(page => indexes(page.units)) == List.filled_by(units.size, index => index)
+
+  for number, page in pages {
+    expect page.lines.flat_map(line => indexes(line.units)) == indexes(page.units)
+    expect page.lines.flat_map(line => indexes(line.preview)) == indexes(page.preview)
+    expect page.lines.sum(line => line.height) <= settings.page_height
+    for line in page.lines {
+      shown = line.units.slice(units) + line.preview.slice(units)
+      expect is_line(shown, settings)
+      expect line.width == shown.sum(unit => unit.width)
+      expect line.height == shown.map(unit => unit.height).max()
+    }
+
+    expect is_allowed(units, settings, page.units)
+    expect page.after == expected_break(units, settings, number, page.units.end)
+    expect (page.after is :end) == (number == pages.size - 1)
+    expect page.preview == expected_preview(units, settings, page)
+  }
+}
+
+fn indexes(span: Span) -> List<Int> { List.filled_by(span.end - span.start, at => span.start + at) }
+
+fn is_line(units: [Unit], settings: Settings) -> Bool {
+  units.size > 0
+    and units.sum(unit => unit.width) <= settings.page_width
+    and not units[..units.size - 1].any(unit => unit.ends_line)
+}
+
+// The height of every way to break some units into lines.
+fn all_heights(units: [Unit], settings: Settings) -> List<Int> {
+  if units.is_empty() { return [0] }
+  var heights = List<Int>()
+  for size in 1..=units.size {
+    if not is_line(units[..size], settings) { continue }
+    tallest = units[..size].map(unit => unit.height).max() else panic("a line has a unit")
+    for rest in all_heights(units[size..], settings) { heights.push(tallest + rest) }
+  }
+
+  heights
+}
+
+fn fits(units: [Unit], settings: Settings) -> Bool {
+  all_heights(units, settings).any(height => height <= settings.page_height)
+}
+
+// Unlike the package, this lets a page on either side be blank.
+fn is_allowed(units: [Unit], settings: Settings, page: Span) -> Bool {
+  if page.start == page.end {
+    return settings.allows_blanks and settings.view is not :single
+  }
+
+  own = units[page.start..page.end]
+  if not fits(own, settings) { return false }
+  if page.end == units.size or not fits(units[page.start..page.end + 1], settings) { return true }
+  all_heights(own, settings)
+    .all(height => height * 100 >= settings.min_fullness * settings.page_height)
+}
+
+// Pages are numbered from 0, and two that are seen together have the same opening.
+fn opening(view: View, number: Int) -> Int {
+  match view {
+    :single => number
+    :spreads => number / 2
+    :booklet => (number + 1) / 2
+  }
+}
+
+fn expected_break(units: [Unit], settings: Settings, number: Int, end: Int) -> Break {
+  if end == units.size { return :end }
+  if opening(settings.view, number) == opening(settings.view, number + 1) { return :facing }
+  last = units[..end].last() else return :turn
+  if last.pause >= settings.turn_time {
+    :turn
+  } else {
+    :hurried_turn(settings.turn_time - last.pause)
+  }
+}
+
+fn expected_preview(units: [Unit], settings: Settings, page: Page) -> Span {
+  var end = page.units.end
+  while page.after is :hurried_turn(_)
+      and end - page.units.end < settings.max_preview
+      and end < units.size
+      and fits(units[page.units.start..end + 1], settings) {
+    end += 1
+  }
+
+  Span { start: page.units.end, end }
+}
+
+// Every allowed layout that begins with these pages, and has no two blanks in a row.
+fn all_layouts(units: [Unit], settings: Settings, pages: List<Span>) -> List<List<Span>> {
+  start = pages.last()?.end else 0
+  if start == units.size { return [pages] }
+  follows_blank = pages.last()?.start == start
+
+  var layouts = List<List<Span>>()
+  for end in (if follows_blank { start + 1 } else { start })..=units.size {
+    page = Span { start, end }
+    if is_allowed(units, settings, page) {
+      layouts.append(all_layouts(units, settings, pages + [page]))
+    }
+  }
+
+  layouts
+}
+
+// The hurried turns, the time that they lack in seconds, and the blanks.
+fn faults(units: [Unit], settings: Settings, pages: [Span]) -> (Int, Int, Int) {
+  var hurried = 0, seconds = 0
+  for number, page in pages {
+    if expected_break(units, settings, number, page.end) is :hurried_turn(missing) {
+      hurried += 1
+      seconds += missing.seconds()
+    }
+  }
+
+  (hurried, seconds, pages.count(page => page.start == page.end))
+}
