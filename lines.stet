@@ -8,6 +8,13 @@ data Row { start: Size, end: Size, width: Length = 0, height: Length = 0 }
 
 // Adds the unit before the row. Returns false if it's before `first`, or can't share the line.
 fn Row.grow(edit self, units: [Unit], settings: Settings, first: Size) -> Bool {
+  proved require first <= @start and @is_measured(units, settings)
+  claim @is_measured(units, settings) and @end == old @end
+  claim first <= @start and @start == old @start - if result { 1 } else { 0 }
+  claim if not result {
+    every cut in first..@start { not is_line(units, settings, cut, @end) }
+  }
+
   if @start <= first { return false }
   unit = units[@start - 1]
   if @width + unit.width > settings.page_width { return false }
@@ -23,14 +30,37 @@ fn Row.grow(edit self, units: [Unit], settings: Settings, first: Size) -> Bool {
 // fit on a page. Filling each line in turn wouldn't find it, since ending a line early may let two
 // tall units share the next.
 fn least_heights(units: [Unit], settings: Settings, start: Size) -> List<Length> {
+  require start <= units.size
+  claim 1 <= result.size <= units.size - start + 1
+  claim are_least_heights(units, settings, start, result)
+  claim every end in start..units.size + 1 {
+    fits_on_page(units, settings, start, end) == (end < start + result.size)
+  }
+
   var heights: List<Length> = [0]
   for end in start + 1..units.size + 1 {
+    invariant heights.size == end - start and are_least_heights(units, settings, start, heights)
+
     var least: Int = settings.page_height + 1, row = Row { start: end, end }
     while row.grow(units, settings, start) {
+      invariant start <= row.start and row.end == end and row.is_measured(units, settings)
+      invariant least >= 0
+      invariant every room in 0..=settings.page_height {
+        (least <= room) == any cut in row.start..end {
+          is_line(units, settings, cut, end)
+            and fits_in(units, settings, start, cut, room - tallest(units, cut, end))
+        }
+      }
+
       least = min(least, heights[row.start - start] + row.height)
     }
 
-    if least > settings.page_height { break }
+    prove is_least_height(units, settings, start, end, least)
+    if least > settings.page_height {
+      proof no_more_fit(units, settings, start, end)
+      break
+    }
+
     heights.push(least)
   }
 
@@ -40,13 +70,25 @@ fn least_heights(units: [Unit], settings: Settings, start: Size) -> List<Length>
 // Breaks the units from `start` up to `end`, which have to fit on a page, into lines. They're the
 // most even lines if those fit, and otherwise lines that give up some evenness to save height.
 fn break_lines(units: [Unit], settings: Settings, start: Size, end: Size) -> List<Row> {
+  require start <= end <= units.size
+  claim are_lines(units, settings, start, end, result)
+  claim result.sum(row => row.height) <= settings.page_height
+
   heights = least_heights(units, settings, start)
   raggedness = least_raggedness(units, settings, start, end)
 
   var rows = List<Row>(), room = settings.page_height, at = end
   while at > start {
+    invariant start <= at <= end and are_lines(units, settings, at, end, rows.reversed())
+    invariant rows.sum(row => row.height) + room == settings.page_height
+
     var best: Row? = none, least = F64.infinity(), row = Row { start: at, end: at }
     while row.grow(units, settings, start) {
+      invariant start <= row.start and row.end == at and row.is_measured(units, settings)
+      invariant if best is some(found) {
+        start <= found.start < at and found.end == at and found.is_measured(units, settings)
+      }
+
       leaves_room = heights[row.start - start] + row.height <= room
       total = raggedness[row.start - start] + row.raggedness(units, settings)
 
@@ -69,10 +111,14 @@ fn break_lines(units: [Unit], settings: Settings, start: Size, end: Size) -> Lis
 // Returns the least raggedness that the lines of the first 0, 1, 2, … units from `start` can add up
 // to, whatever their height.
 fn least_raggedness(units: [Unit], settings: Settings, start: Size, end: Size) -> List<F64> {
+  require start <= end <= units.size
+
   var totals: List<F64> = [0.0]
   for at in start + 1..end + 1 {
     var least = F64.infinity(), row = Row { start: at, end: at }
     while row.grow(units, settings, start) {
+      invariant start <= row.start and row.end == at and row.is_measured(units, settings)
+
       least = min(least, totals[row.start - start] + row.raggedness(units, settings))
     }
 

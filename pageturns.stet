@@ -2,7 +2,7 @@
 
 pub module
 
-part lines, planner
+part lines, planner, rules, proofs/lines
 
 // A distance, in a unit of the caller's choice, such as tenths of a millimeter.
 pub type Length = Int where 0 <= it <= 0xffff_ffff
