@@ -2,7 +2,7 @@
 
 pub module
 
-part lines, planner, rules, proofs/lines
+part lines, planner, rules, proofs/lines, proofs/planner
 
 // A distance, in a unit of the caller's choice, such as tenths of a millimeter.
 pub type Length = Int where 0 <= it <= 0xffff_ffff
@@ -87,6 +87,17 @@ UnitTooLarge is Shown {
 
 // Lays the units out, with as few hurried turns as the settings permit.
 pub fn paginate(units: [Unit], settings: Settings) -> List<Page> fails UnitTooLarge {
+  claim fails
+    == units.any(unit => unit.width > settings.page_width or unit.height > settings.page_height)
+  claim if succeeds { is_layout(units, settings, result.map(page => page.units)) }
+  claim if succeeds {
+    every number, page in result {
+      page.is_well_set(units, settings)
+        and page.is_flagged_truly(units, settings, is_turned(settings.view, number))
+        and page.has_right_preview(units, settings)
+    }
+  }
+
   if units.find_where(unit => not unit.fits_page(settings)) is some(index) {
     fail UnitTooLarge { index }
   }
@@ -94,6 +105,21 @@ pub fn paginate(units: [Unit], settings: Settings) -> List<Page> fails UnitTooLa
   plans = plan_pages(units, settings)
   var pages = List<Page>(), start: Size = 0, side = settings.view.first_side()
   while start < units.size {
+    invariant start <= units.size and covers(pages.map(page => page.units), 0, start)
+    invariant (side is :right) == is_turned(settings.view, pages.size)
+    invariant every number, page in pages {
+      is_allowed_page(
+        units,
+        settings,
+        is_turned(settings.view, number),
+        page.units.start,
+        page.units.end,
+      )
+        and page.is_well_set(units, settings)
+        and page.is_flagged_truly(units, settings, is_turned(settings.view, number))
+        and page.has_right_preview(units, settings)
+    }
+
     end = plans[start].on(side).end
     pages.push(set_page(units, settings, side, start, end))
     start = end
@@ -119,6 +145,12 @@ fn View.side_after(self, side: Side) -> Side {
 }
 
 fn set_page(units: [Unit], settings: Settings, side: Side, start: Size, end: Size) -> Page {
+  proved require is_allowed_page(units, settings, side is :right, start, end)
+  claim result.units.start == start and result.units.end == end
+  claim result.is_well_set(units, settings)
+  claim result.is_flagged_truly(units, settings, side is :right)
+  claim result.has_right_preview(units, settings)
+
   after = break_at(units, settings, side, end)
   heights = least_heights(units, settings, start)
   longest_end = start + heights.size - 1

@@ -44,9 +44,15 @@ data Trial { start: Size, end: Size, spare_area: F64, has_room_for_more: Bool }
 
 // Returns the plans from each unit, and empty ones for the end of the material.
 fn plan_pages(units: [Unit], settings: Settings) -> List<Plans> {
+  claim result.size == units.size + 1
+  claim every at in 0..units.size { result[at].are_allowed(units, settings, at) }
+
   done = Plan { end: units.size, cost: Cost {} }
   var plans = List.filled(units.size + 1, Plans { left: done, right: done })
   for start in reverse 0..units.size {
+    invariant plans.size == units.size + 1
+    invariant every at in start..units.size { plans[at].are_allowed(units, settings, at) }
+
     var trials = allowed_pages(units, settings, start)
     plans[start].left = best_plan(units, settings, :left, trials, plans)
 
@@ -69,9 +75,14 @@ fn plan_pages(units: [Unit], settings: Settings) -> List<Plans> {
 
 // Returns each page from `start` that fits and is full enough, from the shortest to the longest.
 fn allowed_pages(units: [Unit], settings: Settings, start: Size) -> List<Trial> {
+  proved require start < units.size
+  claim are_allowed(units, settings, :left, start, result)
+
   heights = least_heights(units, settings, start)
   var trials = List<Trial>(), spare_area = settings.page_area()
   for count in 1..heights.size {
+    invariant are_allowed(units, settings, :left, start, trials)
+
     unit = units[start + count - 1]
     spare_area -= F64(unit.width) * F64(unit.height)
 
@@ -99,9 +110,13 @@ fn best_plan(
   trials: [Trial],
   plans: [Plans],
 ) -> Plan {
+  claim trials.any(trial => trial.end == result.end)
+
   next_side = settings.view.side_after(side)
   var best: Plan? = none
   for trial in trials {
+    invariant if best is some(found) { trials.any(each => each.end == found.end) }
+
     cost = cost_with(units, settings, side, trial, plans[trial.end].on(next_side).cost)
     if best is some(plan) and plan.cost.is_below(cost) { continue }
     best = Plan { end: trial.end, cost }

@@ -12,6 +12,9 @@ spec fn is_line(units: [Unit], settings: Settings, start: Int, end: Int) -> Bool
 spec fn tallest(units: [Unit], start: Int, end: Int) -> Int {
   decreases end - start
   claim result >= 0
+  claim if 0 <= start and end <= units.size {
+    every at in start..end { units[at].height <= result }
+  }
 
   if not (0 <= start < end <= units.size) { return 0 }
   max(units[start].height, tallest(units, start + 1, end))
@@ -31,4 +34,101 @@ spec fn fits_in(units: [Unit], settings: Settings, start: Int, end: Int, room: I
 
 spec fn fits_on_page(units: [Unit], settings: Settings, start: Int, end: Int) -> Bool {
   fits_in(units, settings, start, end, settings.page_height)
+}
+
+// Whether the units need at least the share of a page's height that the settings ask for.
+spec fn is_full_enough(units: [Unit], settings: Settings, start: Int, end: Int) -> Bool {
+  every room in 0..=settings.page_height {
+    if fits_in(units, settings, start, end, room) {
+      room * 100 >= settings.min_fullness * settings.page_height
+    }
+  }
+}
+
+// Whether the reader has to turn a page to see the next one. Pages are numbered from 0.
+spec fn is_turned(view: View, number: Int) -> Bool {
+  match view {
+    :single => true
+    :spreads => number % 2 == 1
+    :booklet => number % 2 == 0
+  }
+}
+
+spec fn is_allowed_page(
+  units: [Unit],
+  settings: Settings,
+  turned: Bool,
+  start: Int,
+  end: Int,
+) -> Bool {
+  if not (0 <= start <= end <= units.size and start < units.size) { return false }
+  if start == end {
+    return settings.allows_blanks and turned and settings.view is not :single
+  }
+
+  fits_on_page(units, settings, start, end)
+    and (end == units.size
+      or not fits_on_page(units, settings, start, end + 1)
+      or is_full_enough(units, settings, start, end))
+}
+
+// Whether the spans follow each other from `start` to `end`, with no gap and no overlap.
+spec fn covers(spans: [Span], start: Int, end: Int) -> Bool {
+  (spans.last()?.end else start) == end and every at, span in spans {
+    span.start == if at == 0 { start } else { spans[at - 1].end }
+  }
+}
+
+// Whether the settings permit pages that hold these units.
+spec fn is_layout(units: [Unit], settings: Settings, pages: [Span]) -> Bool {
+  covers(pages, 0, units.size) and every number, page in pages {
+    is_allowed_page(units, settings, is_turned(settings.view, number), page.start, page.end)
+  }
+}
+
+// Whether a page that ends at `end` is turned during the performance, without enough time.
+spec fn is_hurried(units: [Unit], settings: Settings, turned: Bool, end: Int) -> Bool {
+  turned and 0 < end < units.size and units[end - 1].pause < settings.turn_time
+}
+
+spec fn Page.is_flagged_truly(self, units: [Unit], settings: Settings, turned: Bool) -> Bool {
+  end = @units.end
+  match @after {
+    :end => end == units.size
+    :facing => end < units.size and not turned
+    :turn => end < units.size and turned and not is_hurried(units, settings, turned, end)
+    :hurried_turn(missing) => is_hurried(units, settings, turned, end)
+      and missing == settings.turn_time - units[end - 1].pause
+  }
+}
+
+// A preview is of the very next units, and stops only at its limit or where the next wouldn't fit.
+spec fn Page.has_right_preview(self, units: [Unit], settings: Settings) -> Bool {
+  limit = if @after is :hurried_turn(_) {
+    min(@units.end + settings.max_preview, units.size)
+  } else {
+    @units.end
+  }
+
+  @preview.start == @units.end
+    and @preview.end <= limit
+    and (@preview.end == limit or not fits_on_page(units, settings, @units.start, @preview.end + 1))
+}
+
+// Whether the lines show just the page's units and then its preview, and stay inside the page.
+spec fn Page.is_well_set(self, units: [Unit], settings: Settings) -> Bool {
+  covers(@lines.map(line => line.units), @units.start, @units.end)
+    and covers(@lines.map(line => line.preview), @preview.start, @preview.end)
+    and @lines.sum(line => line.height) <= settings.page_height
+    and every line in @lines { line.is_well_set(units, settings) }
+}
+
+spec fn Line.is_well_set(self, units: [Unit], settings: Settings) -> Bool {
+  start = if @units.start < @units.end { @units.start } else { @preview.start }
+  end = if @preview.start < @preview.end { @preview.end } else { @units.end }
+
+  end - start == (@units.end - @units.start) + (@preview.end - @preview.start)
+    and is_line(units, settings, start, end)
+    and @width == units[start..end].sum(unit => unit.width)
+    and @height == tallest(units, start, end)
 }
