@@ -98,14 +98,28 @@ pub fn paginate(units: [Unit], settings: Settings) -> List<Page> fails UnitTooLa
     }
   }
 
+  // No layout that the settings permit has fewer hurried turns. So if one has none, nor does this.
+  claim if succeeds {
+    every rival: List<Span> {
+      if is_layout(units, settings, rival) {
+        result.count(page => page.after is :hurried_turn(_))
+          <= hurried_turns(units, settings, rival)
+      }
+    }
+  }
+
   if units.find_where(unit => not unit.fits_page(settings)) is some(index) {
     fail UnitTooLarge { index }
   }
 
   plans = plan_pages(units, settings)
+  proof plan_beats_all(units, settings, plans)
   var pages = List<Page>(), start: Size = 0, side = settings.view.first_side()
   while start < units.size {
     invariant start <= units.size and covers(pages.map(page => page.units), 0, start)
+    invariant pages.count(page => page.after is :hurried_turn(_))
+        + plans[start].on(side).cost.hurried_turns
+      == plans[0].on(settings.view.first_side()).cost.hurried_turns
     invariant (side is :right) == is_turned(settings.view, pages.size)
     invariant every number, page in pages {
       is_allowed_page(

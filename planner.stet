@@ -44,14 +44,12 @@ data Trial { start: Size, end: Size, spare_area: F64, has_room_for_more: Bool }
 
 // Returns the plans from each unit, and empty ones for the end of the material.
 fn plan_pages(units: [Unit], settings: Settings) -> List<Plans> {
-  claim result.size == units.size + 1
-  claim every at in 0..units.size { result[at].are_allowed(units, settings, at) }
+  claim are_best(units, settings, result, 0)
 
   done = Plan { end: units.size, cost: Cost {} }
   var plans = List.filled(units.size + 1, Plans { left: done, right: done })
   for start in reverse 0..units.size {
-    invariant plans.size == units.size + 1
-    invariant every at in start..units.size { plans[at].are_allowed(units, settings, at) }
+    invariant are_best(units, settings, plans, start)
 
     var trials = allowed_pages(units, settings, start)
     plans[start].left = best_plan(units, settings, :left, trials, plans)
@@ -77,17 +75,26 @@ fn plan_pages(units: [Unit], settings: Settings) -> List<Plans> {
 fn allowed_pages(units: [Unit], settings: Settings, start: Size) -> List<Trial> {
   proved require start < units.size
   claim are_allowed(units, settings, :left, start, result)
+  claim are_complete(units, settings, :left, start, result)
 
   heights = least_heights(units, settings, start)
   var trials = List<Trial>(), spare_area = settings.page_area()
   for count in 1..heights.size {
     invariant are_allowed(units, settings, :left, start, trials)
+    invariant every end in start..start + count {
+      if is_allowed_page(units, settings, false, start, end) {
+        trials.any(trial => trial.end == end)
+      }
+    }
 
     unit = units[start + count - 1]
     spare_area -= F64(unit.width) * F64(unit.height)
 
     // The longest page is always allowed, so there's always a layout.
     is_longest = count == heights.size - 1
+    prove is_least_height(units, settings, start, start + count, heights[count])
+    prove fits_in(units, settings, start, start + count, heights[count])
+    prove is_longest or fits_on_page(units, settings, start, start + count + 1)
     if is_longest or heights[count] * 100 >= settings.min_fullness * settings.page_height {
       trials.push(Trial {
         start,
@@ -111,11 +118,22 @@ fn best_plan(
   plans: [Plans],
 ) -> Plan {
   claim trials.any(trial => trial.end == result.end)
+  claim result.cost.hurried_turns == hurried_from(units, settings, plans, side, result.end)
+  claim every trial in trials {
+    result.cost.hurried_turns <= hurried_from(units, settings, plans, side, trial.end)
+  }
 
   next_side = settings.view.side_after(side)
   var best: Plan? = none
-  for trial in trials {
-    invariant if best is some(found) { trials.any(each => each.end == found.end) }
+  for at, trial in trials {
+    invariant (best is none) == (at == 0)
+    invariant if best is some(found) {
+      trials.any(each => each.end == found.end)
+        and found.cost.hurried_turns == hurried_from(units, settings, plans, side, found.end)
+        and every tried in trials[..at] {
+          found.cost.hurried_turns <= hurried_from(units, settings, plans, side, tried.end)
+        }
+    }
 
     cost = cost_with(units, settings, side, trial, plans[trial.end].on(next_side).cost)
     if best is some(plan) and plan.cost.is_below(cost) { continue }

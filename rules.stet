@@ -91,6 +91,12 @@ spec fn is_hurried(units: [Unit], settings: Settings, turned: Bool, end: Int) ->
   turned and 0 < end < units.size and units[end - 1].pause < settings.turn_time
 }
 
+spec fn hurried_turns(units: [Unit], settings: Settings, pages: [Span]) -> Int {
+  range_list(0, pages.size).count(
+    number => is_hurried(units, settings, is_turned(settings.view, number), pages[number].end)
+  )
+}
+
 spec fn Page.is_flagged_truly(self, units: [Unit], settings: Settings, turned: Bool) -> Bool {
   end = @units.end
   match @after {
