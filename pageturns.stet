@@ -2,7 +2,7 @@
 
 pub module
 
-part lines, planner, rules, proofs/lines, proofs/planner
+part lines, planner, rules, proofs/lines, proofs/order, proofs/planner
 
 // A distance, in a unit of the caller's choice, such as tenths of a millimeter.
 pub type Length = Int where 0 <= it <= 0xffff_ffff
@@ -98,6 +98,19 @@ pub fn paginate(units: [Unit], settings: Settings) -> List<Page> fails UnitTooLa
     }
   }
 
+  // A reader who goes through every line never skips a unit or repeats one.
+  claim if succeeds {
+    result.flat_map(page => performed(page.lines)) == range_list(0, units.size)
+  }
+
+  // A reader is never told to turn a page that faces the next, or to stop before the last page.
+  claim if succeeds {
+    every number, page in result {
+      (page.after is :end) == (number == result.size - 1)
+        and (is_turned(settings.view, number) or page.after is :facing | :end)
+    }
+  }
+
   // No layout that the settings permit has fewer hurried turns. So if one has none, nor does this.
   claim if succeeds {
     every rival: List<Span> {
@@ -140,6 +153,7 @@ pub fn paginate(units: [Unit], settings: Settings) -> List<Page> fails UnitTooLa
     side = settings.view.side_after(side)
   }
 
+  proof pages_are_in_order(pages, units.size)
   pages
 }
 

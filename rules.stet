@@ -79,6 +79,11 @@ spec fn covers(spans: [Span], start: Int, end: Int) -> Bool {
   }
 }
 
+// The units that a reader of these lines performs, which leaves out the previews.
+spec fn performed(lines: [Line]) -> [Int] {
+  lines.flat_map(line => range_list(line.units.start, line.units.end))
+}
+
 // Whether the settings permit pages that hold these units.
 spec fn is_layout(units: [Unit], settings: Settings, pages: [Span]) -> Bool {
   covers(pages, 0, units.size) and every number, page in pages {
