@@ -71,6 +71,7 @@ fn least_heights(units: [Unit], settings: Settings, start: Size) -> List<Length>
 // most even lines if those fit, and otherwise lines that give up some evenness to save height.
 fn break_lines(units: [Unit], settings: Settings, start: Size, end: Size) -> List<Row> {
   require start <= end <= units.size
+  proved require fits_on_page(units, settings, start, end)
   claim are_lines(units, settings, start, end, result)
   claim result.sum(row => row.height) <= settings.page_height
 
@@ -81,15 +82,24 @@ fn break_lines(units: [Unit], settings: Settings, start: Size, end: Size) -> Lis
   while at > start {
     invariant start <= at <= end and are_lines(units, settings, at, end, rows.reversed())
     invariant rows.sum(row => row.height) + room == settings.page_height
+    invariant fits_in(units, settings, start, at, room)
 
     var best: Row? = none, least = F64.infinity(), row = Row { start: at, end: at }
     while row.grow(units, settings, start) {
       invariant start <= row.start and row.end == at and row.is_measured(units, settings)
       invariant if best is some(found) {
-        start <= found.start < at and found.end == at and found.is_measured(units, settings)
+        start <= found.start < at
+          and found.end == at
+          and found.is_measured(units, settings)
+          and fits_in(units, settings, start, found.start, room - found.height)
+      } else {
+        every cut in row.start..at {
+          not fits_in(units, settings, start, cut, room - tallest(units, cut, at))
+        }
       }
 
       leaves_room = heights[row.start - start] + row.height <= room
+      prove is_least_height(units, settings, start, row.start, heights[row.start - start])
       total = raggedness[row.start - start] + row.raggedness(units, settings)
 
       // A tie goes to the longer row, so that a unit with no width doesn't get a line to itself.
@@ -112,6 +122,7 @@ fn break_lines(units: [Unit], settings: Settings, start: Size, end: Size) -> Lis
 // to, whatever their height.
 fn least_raggedness(units: [Unit], settings: Settings, start: Size, end: Size) -> List<F64> {
   require start <= end <= units.size
+  claim result.size == end - start + 1
 
   var totals: List<F64> = [0.0]
   for at in start + 1..end + 1 {

@@ -87,6 +87,8 @@ UnitTooLarge is Shown {
 
 // Lays the units out, with as few hurried turns as the settings permit.
 pub fn paginate(units: [Unit], settings: Settings) -> List<Page> fails UnitTooLarge {
+  claim never panics
+  claim terminates
   claim fails
     == units.any(unit => unit.width > settings.page_width or unit.height > settings.page_height)
   claim if succeeds { is_layout(units, settings, result.map(page => page.units)) }
@@ -129,6 +131,7 @@ pub fn paginate(units: [Unit], settings: Settings) -> List<Page> fails UnitTooLa
   proof plan_beats_all(units, settings, plans)
   var pages = List<Page>(), start: Size = 0, side = settings.view.first_side()
   while start < units.size {
+    decreases (units.size - start, if side is :right { 1 } else { 0 })
     invariant start <= units.size and covers(pages.map(page => page.units), 0, start)
     invariant pages.count(page => page.after is :hurried_turn(_))
         + plans[start].on(side).cost.hurried_turns

@@ -44,12 +44,13 @@ data Trial { start: Size, end: Size, spare_area: F64, has_room_for_more: Bool }
 
 // Returns the plans from each unit, and empty ones for the end of the material.
 fn plan_pages(units: [Unit], settings: Settings) -> List<Plans> {
+  proved require units.all(unit => unit.fits_page(settings))
   claim are_best(units, settings, result, 0)
 
   done = Plan { end: units.size, cost: Cost {} }
   var plans = List.filled(units.size + 1, Plans { left: done, right: done })
   for start in reverse 0..units.size {
-    invariant are_best(units, settings, plans, start)
+    invariant are_best(units, settings, plans, start) and are_short(plans)
 
     var trials = allowed_pages(units, settings, start)
     plans[start].left = best_plan(units, settings, :left, trials, plans)
@@ -73,13 +74,18 @@ fn plan_pages(units: [Unit], settings: Settings) -> List<Plans> {
 
 // Returns each page from `start` that fits and is full enough, from the shortest to the longest.
 fn allowed_pages(units: [Unit], settings: Settings, start: Size) -> List<Trial> {
-  proved require start < units.size
+  proved require start < units.size and units[start].fits_page(settings)
+  claim result.size > 0
   claim are_allowed(units, settings, :left, start, result)
   claim are_complete(units, settings, :left, start, result)
 
   heights = least_heights(units, settings, start)
+  prove is_line(units, settings, start, start + 1)
+    and tallest(units, start, start + 1) == units[start].height
+  prove fits_on_page(units, settings, start, start + 1)
   var trials = List<Trial>(), spare_area = settings.page_area()
   for count in 1..heights.size {
+    invariant count < heights.size or trials.size > 0
     invariant are_allowed(units, settings, :left, start, trials)
     invariant every end in start..start + count {
       if is_allowed_page(units, settings, false, start, end) {
@@ -117,7 +123,11 @@ fn best_plan(
   trials: [Trial],
   plans: [Plans],
 ) -> Plan {
+  proved require are_short(plans) and every trial in trials { trial.end <= units.size }
   claim trials.any(trial => trial.end == result.end)
+  claim result.cost.has_pages_at_most(
+    plans[result.end].on(settings.view.side_after(side)).cost.pages + 1
+  )
   claim result.cost.hurried_turns == hurried_from(units, settings, plans, side, result.end)
   claim every trial in trials {
     result.cost.hurried_turns <= hurried_from(units, settings, plans, side, trial.end)
@@ -129,6 +139,7 @@ fn best_plan(
     invariant (best is none) == (at == 0)
     invariant if best is some(found) {
       trials.any(each => each.end == found.end)
+        and found.cost.has_pages_at_most(plans[found.end].on(next_side).cost.pages + 1)
         and found.cost.hurried_turns == hurried_from(units, settings, plans, side, found.end)
         and every tried in trials[..at] {
           found.cost.hurried_turns <= hurried_from(units, settings, plans, side, tried.end)

@@ -116,3 +116,15 @@ proof fn plan_beats_all(units: [Unit], settings: Settings, plans: [Plans]) {
     plan_beats_prefix(units, settings, plans, rival, rival.size)
   }
 }
+
+spec fn Cost.has_pages_at_most(self, limit: Int) -> Bool {
+  @hurried_turns <= @pages and @blanks <= @pages and @missing_previews <= @pages and @pages <= limit
+}
+
+// Each unit needs at most a page and a blank, which shows that no count overflows.
+spec fn are_short(plans: [Plans]) -> Bool {
+  every at, both in plans {
+    both.left.cost.has_pages_at_most(2 * (plans.size - at) - 1)
+      and both.right.cost.has_pages_at_most(2 * (plans.size - at))
+  }
+}
