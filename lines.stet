@@ -43,8 +43,6 @@ fn least_heights(units: [Unit], settings: Settings, start: Size) -> List<Length>
 
     var least: Int = settings.page_height + 1, row = Row { start: end, end }
     while row.grow(units, settings, start) {
-      invariant start <= row.start and row.end == end and row.is_measured(units, settings)
-      invariant least >= 0
       invariant every room in 0..=settings.page_height {
         (least <= room) == any cut in row.start..end {
           is_line(units, settings, cut, end)
@@ -55,7 +53,6 @@ fn least_heights(units: [Unit], settings: Settings, start: Size) -> List<Length>
       least = min(least, heights[row.start - start] + row.height)
     }
 
-    prove is_least_height(units, settings, start, end, least)
     if least > settings.page_height {
       proof no_more_fit(units, settings, start, end)
       break
@@ -86,7 +83,6 @@ fn break_lines(units: [Unit], settings: Settings, start: Size, end: Size) -> Lis
 
     var best: Row? = none, least = F64.infinity(), row = Row { start: at, end: at }
     while row.grow(units, settings, start) {
-      invariant start <= row.start and row.end == at and row.is_measured(units, settings)
       invariant if best is some(found) {
         start <= found.start < at
           and found.end == at
@@ -99,7 +95,6 @@ fn break_lines(units: [Unit], settings: Settings, start: Size, end: Size) -> Lis
       }
 
       leaves_room = heights[row.start - start] + row.height <= room
-      prove is_least_height(units, settings, start, row.start, heights[row.start - start])
       total = raggedness[row.start - start] + row.raggedness(units, settings)
 
       // A tie goes to the longer row, so that a unit with no width doesn't get a line to itself.
@@ -128,8 +123,6 @@ fn least_raggedness(units: [Unit], settings: Settings, start: Size, end: Size) -
   for at in start + 1..end + 1 {
     var least = F64.infinity(), row = Row { start: at, end: at }
     while row.grow(units, settings, start) {
-      invariant start <= row.start and row.end == at and row.is_measured(units, settings)
-
       least = min(least, totals[row.start - start] + row.raggedness(units, settings))
     }
 

@@ -132,6 +132,8 @@ pub fn paginate(units: [Unit], settings: Settings) -> List<Page> fails UnitTooLa
   var pages = List<Page>(), start: Size = 0, side = settings.view.first_side()
   while start < units.size {
     decreases (units.size - start, if side is :right { 1 } else { 0 })
+
+    // The pages so far hold the units before `start`, and the rest of the plan is still the best.
     invariant start <= units.size and covers(pages.map(page => page.units), 0, start)
     invariant pages.count(page => page.after is :hurried_turn(_))
         + plans[start].on(side).cost.hurried_turns

@@ -80,13 +80,8 @@ fn allowed_pages(units: [Unit], settings: Settings, start: Size) -> List<Trial> 
   claim are_complete(units, settings, :left, start, result)
 
   heights = least_heights(units, settings, start)
-  prove is_line(units, settings, start, start + 1)
-    and tallest(units, start, start + 1) == units[start].height
-  prove fits_on_page(units, settings, start, start + 1)
   var trials = List<Trial>(), spare_area = settings.page_area()
   for count in 1..heights.size {
-    invariant count < heights.size or trials.size > 0
-    invariant are_allowed(units, settings, :left, start, trials)
     invariant every end in start..start + count {
       if is_allowed_page(units, settings, false, start, end) {
         trials.any(trial => trial.end == end)
@@ -98,9 +93,7 @@ fn allowed_pages(units: [Unit], settings: Settings, start: Size) -> List<Trial> 
 
     // The longest page is always allowed, so there's always a layout.
     is_longest = count == heights.size - 1
-    prove is_least_height(units, settings, start, start + count, heights[count])
     prove fits_in(units, settings, start, start + count, heights[count])
-    prove is_longest or fits_on_page(units, settings, start, start + count + 1)
     if is_longest or heights[count] * 100 >= settings.min_fullness * settings.page_height {
       trials.push(Trial {
         start,

@@ -71,14 +71,6 @@ proof fn more_room_fits(
   }
 }
 
-proof fn shorter_is_no_taller(units: [Unit], start: Int, end: Int) {
-  require 0 <= start < end <= units.size
-  decreases end - start
-  claim tallest(units, start, end - 1) <= tallest(units, start, end)
-
-  if start + 1 < end { shorter_is_no_taller(units, start + 1, end) }
-}
-
 proof fn one_fewer_fits(units: [Unit], settings: Settings, start: Int, end: Int, room: Int) {
   require start < end, fits_in(units, settings, start, end, room)
   claim fits_in(units, settings, start, end - 1, room)
@@ -89,7 +81,6 @@ proof fn one_fewer_fits(units: [Unit], settings: Settings, start: Int, end: Int,
       fits_in(units, settings, start, end - 1, room)
     }
   } by {
-    shorter_is_no_taller(units, cut, end)
     more_room_fits(
       units,
       settings,

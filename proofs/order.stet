@@ -10,7 +10,6 @@ proof fn lines_are_in_order(lines: [Line], start: Int, end: Int) {
   if lines.last() is some(last) {
     earlier = lines[..lines.size - 1]
     lines_are_in_order(earlier, start, last.units.start)
-    prove performed(lines) == performed(earlier) + range_list(last.units.start, end)
   }
 }
 

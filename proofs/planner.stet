@@ -95,13 +95,7 @@ proof fn plan_beats_prefix(
     plan_beats_prefix(units, settings, plans, rival, count - 1)
     page = rival[count - 1]
     side = side_of(settings.view, count - 1)
-    prove is_allowed_page(units, settings, side is :right, page.start, page.end)
     prove is_best(units, settings, plans, side, page.start, plans[page.start].on(side))
-    prove plans[page.start].on(side).cost.hurried_turns
-      <= hurried_from(units, settings, plans, side, page.end)
-    prove hurried_turns(units, settings, rival[..count])
-      == hurried_turns(units, settings, rival[..count - 1])
-        + if is_hurried(units, settings, side is :right, page.end) { 1 } else { 0 }
   }
 }
 
