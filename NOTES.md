@@ -17,3 +17,12 @@
 5. If the fullness that I allow permits a layout with time for every turn, I get no hurried turns.
 6. A preview shows just what comes next. A hurried turn has one if it fits, and no other break does.
 7. My material is refused only if one of its units is larger than a page.
+
+## Other rules
+- Empty material has no pages, and the last page is never blank.
+- A booklet may begin with a blank page. It's turned before the performance, so it's never hurried.
+- Any gain in a hurried turn's pause, however small, is worth a blank page or a looser one.
+- A page's lines are made even in width, but may be less so where that saves the height that they
+  need to fit. The last line of a paragraph, or of the material, may be short.
+- A preview doesn't count toward a page's fullness, and doesn't stop its turn from being hurried.
+- A unit may have no width or no height.

@@ -1,3 +1,99 @@
 # pageturns
 
-Breaks performance material into pages so that turns fall where the reader has a free hand.
+Breaks performance material into lines and pages, so that turns fall where the reader has a free
+hand. You measure the units (bars, words, the steps of a recipe) and give the pause after each. The
+package loosens pages or leaves one blank to reach a long pause. Where it can't, it flags the turn as
+hurried and previews what comes next. It draws nothing.
+
+## Using it
+
+Add the package to a Stet program with `stet add PATH/TO/THIS/FOLDER stage/pageturns`.
+
+```stet
+import stage/pageturns { Settings, Unit, paginate }
+
+fn main() {
+  // Twenty bars, with a rest at the end of the eleventh. A page has room for sixteen.
+  var bars = List.filled(20, Unit { width: 45, height: 60 })
+  bars[10].pause = 3s
+
+  settings = Settings { page_width: 180, page_height: 250, turn_time: 2s }
+  for page in paginate(bars, settings) {
+    for line in page.lines { Console.print("bars {line.units.start + 1} to {line.units.end}") }
+    Console.print("{page.after}")
+  }
+}
+```
+
+```text
+bars 1 to 3
+bars 4 to 7
+bars 8 to 11
+turn
+bars 12 to 15
+bars 16 to 19
+bars 20 to 20
+end
+```
+
+[demo/main.stet](demo/main.stet) sets a speech on cue cards, with a hurried turn and its preview.
+
+### What you give
+
+A `Unit` has a `width` and a `height`, the `pause` after it (none by default), and `ends_line` if
+the next unit has to start a new line. Lengths are whole numbers below 2^32, on any scale. Include
+the space between units and between lines in them. A pause can't be negative.
+
+| Setting | Default | Meaning |
+|-|-|-|
+| `page_width`, `page_height` | | The part of a page that's inside its margins. |
+| `turn_time` | | A turn is hurried if its pause is shorter than this. |
+| `view` | `:single` | `:spreads` shows pages 1 and 2 together. `:booklet` shows 1 alone, then 2 and 3. |
+| `min_fullness` | 50 | The percent of a page's height that its units must need, set as tightly as they can be. The last page may be emptier, and so may one with no room for the next unit. |
+| `allows_blanks` | `true` | Whether a right-hand page may be blank. It has no effect on single pages. |
+| `max_preview` | 2 | The most units in a preview. Zero turns previews off. |
+
+### What you get
+
+`paginate` returns a list of pages. It fails with `UnitTooLarge` if a unit is larger than a page.
+
+- `page.units` and `line.units` are spans of positions in your list. `span.slice(items)` picks them
+  out of any list that has an item for each unit.
+- `page.preview` is the units that are shown ahead of a hurried turn, and `line.preview` is the part
+  of them on that line. Draw them after the line's own units, and mark them as a cue.
+- `line.width` and `line.height` are the line's natural size, preview included, for you to justify.
+- `page.after` is `:facing`, `:turn`, `:hurried_turn(missing_time)` or `:end`.
+- `page.is_blank()` says that a page has no units of its own. It may still have a preview.
+
+### How it chooses
+
+Of the layouts that the settings permit, it takes the one with the fewest hurried turns. Ties go, in
+this order, to the least missing time, the fewest blanks, the fewest hurried turns with no room for
+a preview, the fewest pages, the fullest and most even pages before the last, and the longest pauses.
+
+The time taken grows with the number of units, times the units on a page, times the units on a line.
+We measured about 0.1 s for 100,000 bars, and 1.5 s for 100,000 words at 570 to a page.
+
+## What's proved
+
+For all material and settings, given enough memory:
+
+- Every unit appears once and in order, apart from marked previews.
+- No line is wider than the page, no page's lines are taller than it, and no line goes on past
+  `ends_line`. No page is emptier than is allowed, or blank where that isn't allowed.
+- A break between facing pages never counts as a turn.
+- A turn is flagged as hurried exactly when its pause is too short, with the time that it lacks.
+- No permitted layout has fewer hurried turns. So if one has none, neither does the result.
+- Only a hurried turn has a preview. It's of the very next units, and as long as fits and is allowed.
+- `paginate` always ends, never panics, and fails only for a unit that's larger than a page.
+
+The claims are on `paginate` in [pageturns.stet](pageturns.stet), and their terms are in
+[rules.stet](rules.stet).
+
+## What's only tested
+
+- That ties go to the least missing time and then the fewest blanks, and that a blank on the left
+  would never do better. Small random pieces are compared with a search through every layout.
+- The other ties, the evenness of lines, and which unit `UnitTooLarge` names, by examples.
+
+The ranges of the numbers that you pass are checked at run time, unless your program proves them.
