@@ -92,8 +92,8 @@ The claims are on `paginate` in [pageturns.stet](pageturns.stet), and their term
 
 ## What's only tested
 
-- That ties go to the least missing time and then the fewest blanks, and that a blank on the left
-  would never do better. Small random pieces are compared with a search through every layout.
-- The other ties, the evenness of lines, and which unit `UnitTooLarge` names, by examples.
+- How ties are broken, and that a blank on the left would never do better. Small random pieces are
+  compared with a search through every layout.
+- The evenness of lines, and that `UnitTooLarge` names the first such unit.
 
 The ranges of the numbers that you pass are checked at run time, unless your program proves them.

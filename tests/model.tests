@@ -3,7 +3,7 @@
 import pageturns { Break, Page, Settings, Span, Unit, UnitTooLarge, View, paginate }
 import random
 
-test "small pieces keep every rule, and no layout is less hurried" (seed: u64) {
+test "small pieces keep every rule, and no layout is better" (seed: u64) {
   var rng = random.new(seed)
   for _ in 0..20 {
     settings = random_settings(edit rng)
@@ -167,15 +167,26 @@ fn all_layouts(units: [Unit], settings: Settings, pages: List<Span>) -> List<Lis
   layouts
 }
 
-// The hurried turns, the time that they lack in seconds, and the blanks.
-fn faults(units: [Unit], settings: Settings, pages: [Span]) -> (Int, Int, Int) {
-  var hurried = 0, seconds = 0
+// What's wrong with a layout, in the order that README.md gives. Times are in seconds.
+fn faults(units: [Unit], settings: Settings, pages: [Span]) -> List<Int> {
+  var hurried = 0, missing_time = 0, unpreviewed = 0, looseness = 0, pauses = 0
   for number, page in pages {
-    if expected_break(units, settings, number, page.end) is :hurried_turn(missing) {
-      hurried += 1
-      seconds += missing.seconds()
+    match expected_break(units, settings, number, page.end) {
+      :hurried_turn(missing) => {
+        hurried += 1
+        missing_time += missing.seconds()
+        has_room = fits(units[page.start..page.end + 1], settings)
+        if settings.max_preview > 0 and not has_room { unpreviewed += 1 }
+      }
+      :turn => if units[..page.end].last() is some(last) { pauses += last.pause.seconds() }
+      :facing => {}
+      :end => continue
     }
+
+    used_area = units[page.start..page.end].sum(unit => unit.width * unit.height)
+    looseness += (settings.page_width * settings.page_height - used_area).pow(2)
   }
 
-  (hurried, seconds, pages.count(page => page.start == page.end))
+  blanks = pages.count(page => page.start == page.end)
+  [hurried, missing_time, blanks, unpreviewed, pages.size, looseness, -pauses]
 }
