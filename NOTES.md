@@ -15,7 +15,8 @@
 3. A break between facing pages never counts as a turn.
 4. A turn is flagged as hurried exactly when its pause is shorter than the time that a turn takes.
 5. If the fullness that I allow permits a layout with time for every turn, I get no hurried turns.
-6. A preview shows just what comes next. A hurried turn has one if it fits, and no other break does.
+6. A preview shows just what comes next, after all of the page's own units. A hurried turn has one if
+   it fits, and no other break does.
 7. My material is refused only if one of its units is larger than a page.
 
 ## Other rules

@@ -85,6 +85,7 @@ For all material and settings, given enough memory:
 - A turn is flagged as hurried exactly when its pause is too short, with the time that it lacks.
 - No permitted layout has fewer hurried turns. So if one has none, neither does the result.
 - Only a hurried turn has a preview. It's of the very next units, and as long as fits and is allowed.
+  On the page, it comes after all of the page's own units.
 - `paginate` always ends, never panics, and fails only for a unit that's larger than a page.
 
 The claims are on `paginate` in [pageturns.stet](pageturns.stet), and their terms are in

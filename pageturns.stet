@@ -105,6 +105,13 @@ pub fn paginate(units: [Unit], settings: Settings) -> List<Page> fails UnitTooLa
     result.flat_map(page => performed(page.lines)) == range_list(0, units.size)
   }
 
+  // A reader who goes down a page never meets its preview before the last of its own units.
+  claim if succeeds {
+    every page in result {
+      seen(page.lines) == range_list(page.units.start, page.preview.end)
+    }
+  }
+
   // A reader is never told to turn a page that faces the next, or to stop before the last page.
   claim if succeeds {
     every number, page in result {
@@ -159,6 +166,7 @@ pub fn paginate(units: [Unit], settings: Settings) -> List<Page> fails UnitTooLa
   }
 
   proof pages_are_in_order(pages, units.size)
+  proof previews_come_last(units, settings, pages)
   pages
 }
 

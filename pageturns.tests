@@ -129,3 +129,9 @@ test "a preview may share a line with the page's last units" {
     },
   ]
 }
+
+test "the lines that hold only a preview are at the foot of the page" {
+  lines = paginate(bars("010009"), sheet)[0].lines
+  expect lines.map(line => (line.units.slice("abcdef".bytes), line.preview.slice("abcdef".bytes)))
+    == [("a", ""), ("b", ""), ("", "c"), ("", "d")]
+}

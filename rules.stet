@@ -84,6 +84,14 @@ spec fn performed(lines: [Line]) -> [Int] {
   lines.flat_map(line => range_list(line.units.start, line.units.end))
 }
 
+// All that a reader of these lines sees, from the top of the page to its foot.
+spec fn seen(lines: [Line]) -> [Int] {
+  lines.flat_map(
+    line => range_list(line.units.start, line.units.end)
+      + range_list(line.preview.start, line.preview.end)
+  )
+}
+
 // Whether the settings permit pages that hold these units.
 spec fn is_layout(units: [Unit], settings: Settings, pages: [Span]) -> Bool {
   covers(pages, 0, units.size) and every number, page in pages {
@@ -130,6 +138,7 @@ spec fn Page.has_right_preview(self, units: [Unit], settings: Settings) -> Bool 
 spec fn Page.is_well_set(self, units: [Unit], settings: Settings) -> Bool {
   covers(@lines.map(line => line.units), @units.start, @units.end)
     and covers(@lines.map(line => line.preview), @preview.start, @preview.end)
+    and @lines.all(line => line.preview.start == line.preview.end or line.units.end == @units.end)
     and @lines.sum(line => line.height) <= settings.page_height
     and every line in @lines { line.is_well_set(units, settings) }
 }

@@ -27,3 +27,32 @@ proof fn pages_are_in_order(pages: [Page], end: Int) {
     lines_are_in_order(last.lines, last.units.start, end)
   }
 }
+
+proof fn lines_are_seen_in_order(lines: [Line], start: Int, end: Int, cue: Int, cue_end: Int) {
+  require covers(lines.map(line => line.units), start, end)
+  require covers(lines.map(line => line.preview), cue, cue_end)
+  require end <= cue
+  require lines.all(line => line.preview.start == line.preview.end or line.units.end == cue)
+  decreases lines.size
+  claim start <= end and cue <= cue_end and (cue == cue_end or end == cue)
+  claim seen(lines) == range_list(start, end) + range_list(cue, cue_end)
+
+  if lines.last() is some(last) {
+    earlier = lines[..lines.size - 1]
+    lines_are_seen_in_order(earlier, start, last.units.start, cue, last.preview.start)
+  }
+}
+
+proof fn previews_come_last(units: [Unit], settings: Settings, pages: [Page]) {
+  require every page in pages {
+    page.is_well_set(units, settings) and page.preview.start == page.units.end
+  }
+
+  claim every page in pages {
+    seen(page.lines) == range_list(page.units.start, page.preview.end)
+  } by {
+    lines_are_seen_in_order(
+      page.lines, page.units.start, page.units.end, page.preview.start, page.preview.end,
+    )
+  }
+}

@@ -65,6 +65,8 @@ fn expect_rules(units: [Unit], settings: Settings, pages: [Page]) {
   for number, page in pages {
     expect page.lines.flat_map(line => indexes(line.units)) == indexes(page.units)
     expect page.lines.flat_map(line => indexes(line.preview)) == indexes(page.preview)
+    expect page.lines.flat_map(line => indexes(line.units) + indexes(line.preview))
+      == indexes(page.units) + indexes(page.preview)
     expect page.lines.sum(line => line.height) <= settings.page_height
     for line in page.lines {
       shown = line.units.slice(units) + line.preview.slice(units)
