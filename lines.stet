@@ -73,7 +73,7 @@ fn break_lines(units: [Unit], settings: Settings, start: Size, end: Size) -> Lis
   claim result.sum(row => row.height) <= settings.page_height
 
   heights = least_heights(units, settings, start)
-  raggedness = least_raggedness(units, settings, start, end)
+  evenest = evenest_lines(units, settings, start, end)
 
   var rows = List<Row>(), room = settings.page_height, at = end
   while at > start {
@@ -81,7 +81,7 @@ fn break_lines(units: [Unit], settings: Settings, start: Size, end: Size) -> Lis
     invariant rows.sum(row => row.height) + room == settings.page_height
     invariant fits_in(units, settings, start, at, room)
 
-    var best: Row? = none, least = F64.infinity(), row = Row { start: at, end: at }
+    var best: Row? = none, least = (0.0, false), row = Row { start: at, end: at }
     while row.grow(units, settings, start) {
       invariant if best is some(found) {
         start <= found.start < at
@@ -95,12 +95,15 @@ fn break_lines(units: [Unit], settings: Settings, start: Size, end: Size) -> Lis
       }
 
       leaves_room = heights[row.start - start] + row.height <= room
-      total = raggedness[row.start - start] + row.raggedness(units, settings)
+      lines = evenest[row.start - start].followed_by(row, units, settings)
 
-      // A tie goes to the longer row, so that a unit with no width doesn't get a line to itself.
-      if leaves_room and (best is none or total <= least) {
+      // Of rows that promise equally even lines, one whose lines would be too tall can't keep its
+      // promise. A tie after that goes to the longer row, so that a unit with no width doesn't get
+      // a line to itself.
+      rank = (lines.raggedness, lines.height > room)
+      if leaves_room and (best is none or rank <= least) {
         best = row
-        least = total
+        least = rank
       }
     }
 
@@ -113,23 +116,36 @@ fn break_lines(units: [Unit], settings: Settings, start: Size, end: Size) -> Lis
   rows.reversed()
 }
 
-// Returns the least raggedness that the lines of the first 0, 1, 2, … units from `start` can add up
-// to, whatever their height.
-fn least_raggedness(units: [Unit], settings: Settings, start: Size, end: Size) -> List<F64> {
+// What some lines add up to.
+data Totals { raggedness: F64 = 0.0, height: i128 = 0 }
+
+fn Totals.followed_by(self, row: Row, units: [Unit], settings: Settings) -> Totals {
+  Totals { raggedness: @raggedness + row.raggedness(units, settings), height: @height + row.height }
+}
+
+// Measures the most even lines for the first 0, 1, 2, … units from `start`, whether or not they fit
+// on a page. Of several ways that are equally even, it takes the one that needs the least height.
+fn evenest_lines(units: [Unit], settings: Settings, start: Size, end: Size) -> List<Totals> {
   require start <= end <= units.size
   claim result.size == end - start + 1
 
-  var totals: List<F64> = [0.0]
+  var evenest: List<Totals> = [Totals {}]
   for at in start + 1..end + 1 {
-    var least = F64.infinity(), row = Row { start: at, end: at }
+    var best: Totals? = none, row = Row { start: at, end: at }
     while row.grow(units, settings, start) {
-      least = min(least, totals[row.start - start] + row.raggedness(units, settings))
+      lines = evenest[row.start - start].followed_by(row, units, settings)
+      if best is some(least)
+          and (least.raggedness, least.height) <= (lines.raggedness, lines.height) {
+        continue
+      }
+
+      best = lines
     }
 
-    totals.push(least)
+    evenest.push(best else panic("every unit fits on a line"))
   }
 
-  totals
+  evenest
 }
 
 // The spare width is squared, so that several small gaps are better than one large one. The last

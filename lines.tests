@@ -47,6 +47,12 @@ test "lines are uneven only if the even ones wouldn't fit" {
   expect line_lengths(units, Settings { ..card, page_height: 7 }, 4) == [1, 2, 1]
 }
 
+test "of two ways that are equally even, the one that fits is taken" {
+  // Lines of 1, 2, 2 and 1 units are just as even, but they're too tall.
+  units = sized([(3, 3), (1, 2), (2, 1), (1, 1), (3, 1), (4, 3)])
+  expect line_lengths(units, Settings { ..card, page_width: 5, page_height: 8 }, 6) == [2, 2, 1, 1]
+}
+
 test "a unit with no width stays on a full line" {
   expect line_lengths(sized([(10, 1), (0, 1)]), card, 2) == [2]
 }

@@ -1,0 +1,70 @@
+// Compares each page's lines with a search through every way to break them.
+import pageturns { Page, Settings, Span, Unit, paginate }
+import random
+
+test "a page's lines are the most even ones, if any of those fit" (seed: u64) {
+  var rng = random.new(seed)
+  for _ in 0..100 {
+    settings = Settings {
+      page_width: 4 + rng.below(6),
+      page_height: 3 + rng.below(6),
+      turn_time: 2s,
+      max_preview: rng.below(5),
+    }
+
+    units = List.filled_by(20, _ => Unit {
+      width: 1 + rng.below(4),
+      height: 1 + rng.below(3),
+      pause: rng.below(2) * 1s,
+      ends_line: rng.below(10) == 0,
+    })
+
+    for page in paginate(units, settings) { expect_even(units, settings, page) }
+  }
+}
+
+// Where some lines have to be uneven to fit, those above them are still held to the rule, in the
+// room that's left.
+fn expect_even(units: [Unit], settings: Settings, page: Page) {
+  var total: i128 = 0
+  for at, line in page.lines {
+    end = if line.preview.is_empty() { line.units.end } else { line.preview.end }
+    total += raggedness(units, settings, end, line.width)
+    room = settings.page_height - page.lines[at + 1..].sum(below => below.height)
+
+    ways = all_ways(units, settings, Span { start: page.units.start, end })
+    least = ways.map(way => way.raggedness).min()
+    if ways.any(way => way.raggedness == least and way.height <= room) { expect total == least }
+  }
+}
+
+data Way { raggedness: i128, height: Int }
+
+// Measures every way to break these units into lines, whether or not it fits the page's height.
+fn all_ways(units: [Unit], settings: Settings, shown: Span) -> List<Way> {
+  if shown.is_empty() { return [Way { raggedness: 0, height: 0 }] }
+  var ways = List<Way>()
+  for end in shown.start + 1..=shown.end {
+    line = units[shown.start..end]
+    width = line.sum(unit => unit.width)
+    if width > settings.page_width { break }
+
+    height = line.map(unit => unit.height).max() else panic("a line has a unit")
+    for rest in all_ways(units, settings, Span { ..shown, start: end }) {
+      ways.push(Way {
+        raggedness: raggedness(units, settings, end, width) + rest.raggedness,
+        height: height + rest.height,
+      })
+    }
+
+    if units[end - 1].ends_line { break }
+  }
+
+  ways
+}
+
+// The square of a line's spare width, unless it ends a paragraph or the material.
+fn raggedness(units: [Unit], settings: Settings, end: Int, width: Int) -> i128 {
+  spare = i128(settings.page_width - width)
+  if end == units.size or units[end - 1].ends_line { 0 } else { spare * spare }
+}
