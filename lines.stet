@@ -81,7 +81,7 @@ fn break_lines(units: [Unit], settings: Settings, start: Size, end: Size) -> Lis
     invariant rows.sum(row => row.height) + room == settings.page_height
     invariant fits_in(units, settings, start, at, room)
 
-    var best: Row? = none, least = (0.0, false), row = Row { start: at, end: at }
+    var best: Row? = none, least = (i128(0), false), row = Row { start: at, end: at }
     while row.grow(units, settings, start) {
       invariant if best is some(found) {
         start <= found.start < at
@@ -117,7 +117,7 @@ fn break_lines(units: [Unit], settings: Settings, start: Size, end: Size) -> Lis
 }
 
 // What some lines add up to.
-data Totals { raggedness: F64 = 0.0, height: i128 = 0 }
+data Totals { raggedness: i128 = 0, height: i128 = 0 }
 
 fn Totals.followed_by(self, row: Row, units: [Unit], settings: Settings) -> Totals {
   Totals { raggedness: @raggedness + row.raggedness(units, settings), height: @height + row.height }
@@ -150,7 +150,8 @@ fn evenest_lines(units: [Unit], settings: Settings, start: Size, end: Size) -> L
 
 // The spare width is squared, so that several small gaps are better than one large one. The last
 // line of a paragraph, or of all the material, is expected to be short.
-fn Row.raggedness(self, units: [Unit], settings: Settings) -> F64 {
-  if @end == units.size or units[@end - 1].ends_line { return 0.0 }
-  F64(settings.page_width - @width).powi(2)
+fn Row.raggedness(self, units: [Unit], settings: Settings) -> i128 {
+  if @end == units.size or units[@end - 1].ends_line { return 0 }
+  spare = i128(settings.page_width - @width)
+  spare * spare
 }

@@ -35,6 +35,12 @@ test "a loose page's units are spread evenly over its lines" {
   expect line_lengths(units, card, 0) == []
 }
 
+test "the least gain in evenness counts, however fine the scale" {
+  long = Unit { width: 2_000_000_001, height: 1 }
+  units = [long] + List.filled(4, Unit { width: 1, height: 1 }) + [long, long]
+  expect line_lengths(units, Settings { ..card, page_width: 4_000_000_000 }, 6) == [3, 3]
+}
+
 test "the last line of a paragraph or of the material may be short" {
   var units = List.filled(12, Unit { width: 2, height: 1 })
   units[5].ends_line = true

@@ -5,15 +5,17 @@ import random
 test "a page's lines are the most even ones, if any of those fit" (seed: u64) {
   var rng = random.new(seed)
   for _ in 0..100 {
+    // On a fine scale, the lines that compete differ by very little.
+    scale = if rng.below(2) == 0 { 1 } else { 400_000_000 }
     settings = Settings {
-      page_width: 4 + rng.below(6),
+      page_width: (4 + rng.below(6)) * scale,
       page_height: 3 + rng.below(6),
       turn_time: 2s,
       max_preview: rng.below(5),
     }
 
     units = List.filled_by(20, _ => Unit {
-      width: 1 + rng.below(4),
+      width: (1 + rng.below(4)) * scale - rng.below(min(scale, 3)),
       height: 1 + rng.below(3),
       pause: rng.below(2) * 1s,
       ends_line: rng.below(10) == 0,
