@@ -23,7 +23,9 @@
 - Empty material has no pages, and the last page is never blank.
 - A booklet may begin with a blank page. It's turned before the performance, so it's never hurried.
 - Any gain in a hurried turn's pause, however small, is worth a blank page or a looser one.
-- A page's lines are made even in width, but may be less so where that saves the height that they
-  need to fit. The last line of a paragraph, or of the material, may be short.
+- The most even lines have the least sum of squares of their spare widths, preview included. The last
+  line of a paragraph, or of the material, isn't counted, so it may be short.
+- If the most even lines are too tall for the page, it gets less even ones that fit. Those aren't
+  always the most even of all that fit.
 - A preview doesn't count toward a page's fullness, and doesn't stop its turn from being hurried.
 - A unit may have no width or no height.

@@ -81,6 +81,8 @@ For all material and settings, given enough memory:
 - Every unit appears once and in order, apart from marked previews.
 - No line is wider than the page, no page's lines are taller than it, and no line goes on past
   `ends_line`. No page is emptier than is allowed, or blank where that isn't allowed.
+- A page's lines are the most even ones for its units and preview, unless all of the most even ways
+  to break them are too tall for the page.
 - A break between facing pages never counts as a turn.
 - A turn is flagged as hurried exactly when its pause is too short, with the time that it lacks.
 - No permitted layout has fewer hurried turns. So if one has none, neither does the result.
@@ -95,6 +97,8 @@ The claims are on `paginate` in [pageturns.stet](pageturns.stet), and their term
 
 - How ties are broken, and that a blank on the left would never do better. Small random pieces are
   compared with a search through every layout.
-- The evenness of lines, and that `UnitTooLarge` names the first such unit.
+- That where some lines have to be uneven to fit, those above them are still the most even ones if
+  there's room for that. Random pages are compared with a search through every way to break them.
+- That `UnitTooLarge` names the first such unit.
 
 The ranges of the numbers that you pass are checked at run time, unless your program proves them.

@@ -71,8 +71,13 @@ fn break_lines(units: [Unit], settings: Settings, start: Size, end: Size) -> Lis
   proved require fits_on_page(units, settings, start, end)
   claim are_lines(units, settings, start, end, result)
   claim result.sum(row => row.height) <= settings.page_height
+  claim if fits_evenly(units, settings, start, end, settings.page_height) {
+    result.sum(row => raggedness(units, settings, row.start, row.end))
+      == least_raggedness(units, settings, start, end)
+  }
 
   heights = least_heights(units, settings, start)
+  proof all_fit_a_line(units, settings, start, end, settings.page_height)
   evenest = evenest_lines(units, settings, start, end)
 
   var rows = List<Row>(), room = settings.page_height, at = end
@@ -80,6 +85,11 @@ fn break_lines(units: [Unit], settings: Settings, start: Size, end: Size) -> Lis
     invariant start <= at <= end and are_lines(units, settings, at, end, rows.reversed())
     invariant rows.sum(row => row.height) + room == settings.page_height
     invariant fits_in(units, settings, start, at, room)
+    invariant if fits_evenly(units, settings, start, end, settings.page_height) {
+      fits_evenly(units, settings, start, at, room)
+        and rows.sum(row => raggedness(units, settings, row.start, row.end))
+          == evenest[end - start].raggedness - evenest[at - start].raggedness
+    }
 
     var best: Row? = none, least = (i128(0), false), row = Row { start: at, end: at }
     while row.grow(units, settings, start) {
@@ -94,6 +104,14 @@ fn break_lines(units: [Unit], settings: Settings, start: Size, end: Size) -> Lis
         }
       }
 
+      invariant if best is some(found) { found.is_ranked(units, settings, start, room, least) }
+      invariant every cut in row.start..at {
+        if is_even_cut(units, settings, start, cut, at, room) {
+          best is not none and least == (evenest[at - start].raggedness, false)
+        }
+      }
+
+      proof even_lines_fit(units, settings, start, row.start, room - row.height)
       leaves_room = heights[row.start - start] + row.height <= room
       lines = evenest[row.start - start].followed_by(row, units, settings)
 
@@ -101,6 +119,7 @@ fn break_lines(units: [Unit], settings: Settings, start: Size, end: Size) -> Lis
       // promise. A tie after that goes to the longer row, so that a unit with no width doesn't get
       // a line to itself.
       rank = (lines.raggedness, lines.height > room)
+      prove row.is_ranked(units, settings, start, room, rank)
       if leaves_room and (best is none or rank <= least) {
         best = row
         least = rank
@@ -108,6 +127,10 @@ fn break_lines(units: [Unit], settings: Settings, start: Size, end: Size) -> Lis
     }
 
     chosen = best else panic("the units were measured to fit in the room that's left")
+    prove if fits_evenly(units, settings, start, at, room) {
+      is_even_cut(units, settings, start, chosen.start, at, room)
+    }
+
     rows.push(chosen)
     room -= chosen.height
     at = chosen.start
@@ -120,6 +143,8 @@ fn break_lines(units: [Unit], settings: Settings, start: Size, end: Size) -> Lis
 data Totals { raggedness: i128 = 0, height: i128 = 0 }
 
 fn Totals.followed_by(self, row: Row, units: [Unit], settings: Settings) -> Totals {
+  proved require row.start < row.end and row.is_measured(units, settings)
+
   Totals { raggedness: @raggedness + row.raggedness(units, settings), height: @height + row.height }
 }
 
@@ -127,12 +152,21 @@ fn Totals.followed_by(self, row: Row, units: [Unit], settings: Settings) -> Tota
 // on a page. Of several ways that are equally even, it takes the one that needs the least height.
 fn evenest_lines(units: [Unit], settings: Settings, start: Size, end: Size) -> List<Totals> {
   require start <= end <= units.size
+  proved require every at in start..end { units[at].width <= settings.page_width }
   claim result.size == end - start + 1
+  claim are_evenest(units, settings, start, result)
 
   var evenest: List<Totals> = [Totals {}]
   for at in start + 1..end + 1 {
+    invariant evenest.size == at - start and are_evenest(units, settings, start, evenest)
+
     var best: Totals? = none, row = Row { start: at, end: at }
     while row.grow(units, settings, start) {
+      invariant (best is none) == (row.start == at)
+      invariant if best is some(found) {
+        found.is_best_from(units, settings, start, evenest, row.start, at)
+      }
+
       lines = evenest[row.start - start].followed_by(row, units, settings)
       if best is some(least)
           and (least.raggedness, least.height) <= (lines.raggedness, lines.height) {
@@ -142,7 +176,9 @@ fn evenest_lines(units: [Unit], settings: Settings, start: Size, end: Size) -> L
       best = lines
     }
 
-    evenest.push(best else panic("every unit fits on a line"))
+    chosen = best else panic("every unit fits on a line")
+    proof best_is_evenest(units, settings, start, evenest, at, chosen)
+    evenest.push(chosen)
   }
 
   evenest
@@ -151,6 +187,10 @@ fn evenest_lines(units: [Unit], settings: Settings, start: Size, end: Size) -> L
 // The spare width is squared, so that several small gaps are better than one large one. The last
 // line of a paragraph, or of all the material, is expected to be short.
 fn Row.raggedness(self, units: [Unit], settings: Settings) -> i128 {
+  proved require @start < @end and @is_measured(units, settings)
+  claim result == raggedness(units, settings, @start, @end)
+  claim 0 <= result <= 1 << 64
+
   if @end == units.size or units[@end - 1].ends_line { return 0 }
   spare = i128(settings.page_width - @width)
   spare * spare

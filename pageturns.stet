@@ -2,7 +2,7 @@
 
 pub module
 
-part lines, planner, rules, proofs/lines, proofs/order, proofs/planner
+part lines, planner, rules, proofs/evenness, proofs/lines, proofs/order, proofs/planner
 
 // A distance, in a unit of the caller's choice, such as tenths of a millimeter.
 pub type Length = Int where 0 <= it <= 0xffff_ffff
@@ -100,6 +100,10 @@ pub fn paginate(units: [Unit], settings: Settings) -> List<Page> fails UnitTooLa
     }
   }
 
+  claim if succeeds {
+    every page in result { page.is_even(units, settings) }
+  }
+
   // A reader who goes through every line never skips a unit or repeats one.
   claim if succeeds {
     result.flat_map(page => performed(page.lines)) == range_list(0, units.size)
@@ -159,6 +163,8 @@ pub fn paginate(units: [Unit], settings: Settings) -> List<Page> fails UnitTooLa
         and page.has_right_preview(units, settings)
     }
 
+    invariant every page in pages { page.is_even(units, settings) }
+
     end = plans[start].on(side).end
     pages.push(set_page(units, settings, side, start, end))
     start = end
@@ -191,6 +197,7 @@ fn set_page(units: [Unit], settings: Settings, side: Side, start: Size, end: Siz
   claim result.is_well_set(units, settings)
   claim result.is_flagged_truly(units, settings, side is :right)
   claim result.has_right_preview(units, settings)
+  claim result.is_even(units, settings)
 
   after = break_at(units, settings, side, end)
   heights = least_heights(units, settings, start)

@@ -143,12 +143,83 @@ spec fn Page.is_well_set(self, units: [Unit], settings: Settings) -> Bool {
     and every line in @lines { line.is_well_set(units, settings) }
 }
 
+// Where all that a line shows starts and ends, counting its part of the preview.
+spec fn Line.start(self) -> Int {
+  if @units.start < @units.end { @units.start } else { @preview.start }
+}
+
+spec fn Line.end(self) -> Int {
+  if @preview.start < @preview.end { @preview.end } else { @units.end }
+}
+
 spec fn Line.is_well_set(self, units: [Unit], settings: Settings) -> Bool {
-  start = if @units.start < @units.end { @units.start } else { @preview.start }
-  end = if @preview.start < @preview.end { @preview.end } else { @units.end }
+  start = @start()
+  end = @end()
 
   end - start == (@units.end - @units.start) + (@preview.end - @preview.start)
     and is_line(units, settings, start, end)
     and @width == units[start..end].sum(unit => unit.width)
     and @height == tallest(units, start, end)
+}
+
+// The square of a line's spare width. The last line of a paragraph, or of the material, has none.
+spec fn raggedness(units: [Unit], settings: Settings, start: Int, end: Int) -> Int {
+  if not (0 <= start < end < units.size) or units[end - 1].ends_line { return 0 }
+  spare = settings.page_width - units[start..end].sum(unit => unit.width)
+  spare * spare
+}
+
+// The least that the raggedness of these units' lines can add up to, whatever their height.
+spec fn least_raggedness(units: [Unit], settings: Settings, start: Int, end: Int) -> Int {
+  decreases end - start
+  claim if end <= start { result == 0 }
+  claim every cut in start..end {
+    if is_line(units, settings, cut, end) {
+      result
+        <= least_raggedness(units, settings, start, cut) + raggedness(units, settings, cut, end)
+    }
+  }
+
+  claim if start < end and is_line(units, settings, end - 1, end) {
+    any cut in start..end {
+      is_line(units, settings, cut, end)
+        and result
+          == least_raggedness(units, settings, start, cut) + raggedness(units, settings, cut, end)
+    }
+  }
+
+  if end <= start { return 0 }
+  var least =
+    least_raggedness(units, settings, start, end - 1) + raggedness(units, settings, end - 1, end)
+  for cut in start..end {
+    if is_line(units, settings, cut, end) {
+      least = min(
+        least,
+        least_raggedness(units, settings, start, cut) + raggedness(units, settings, cut, end),
+      )
+    }
+  }
+
+  least
+}
+
+// Whether any of the most even ways to break these units is no higher than `room`.
+spec fn fits_evenly(units: [Unit], settings: Settings, start: Int, end: Int, room: Int) -> Bool {
+  decreases end - start
+  claim if result { room >= 0 }
+
+  if end <= start { return room >= 0 }
+  any cut in start..end {
+    is_line(units, settings, cut, end)
+      and least_raggedness(units, settings, start, cut) + raggedness(units, settings, cut, end)
+        == least_raggedness(units, settings, start, end)
+      and fits_evenly(units, settings, start, cut, room - tallest(units, cut, end))
+  }
+}
+
+// Whether the lines, with their preview, are the most even ones, unless none of those fit the page.
+spec fn Page.is_even(self, units: [Unit], settings: Settings) -> Bool {
+  not fits_evenly(units, settings, @units.start, @preview.end, settings.page_height)
+    or @lines.sum(line => raggedness(units, settings, line.start(), line.end()))
+      == least_raggedness(units, settings, @units.start, @preview.end)
 }
