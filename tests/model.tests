@@ -2,6 +2,7 @@
 // NOTES.md, and calls nothing of the package's.
 import pageturns { Break, Page, Settings, Span, Unit, UnitTooLarge, View, paginate }
 import random
+import ./plain
 
 test "small pieces keep every rule, and no layout is better" (seed: u64) {
   var rng = random.new(seed)
@@ -14,6 +15,9 @@ test "small pieces keep every rule, and no layout is better" (seed: u64) {
     layouts = all_layouts(units, settings, [])
     expect layouts.map(spans => faults(units, settings, spans)).min()
       == faults(units, settings, pages.map(page => page.units))
+
+    // This holds the plain planner to the search as well.
+    expect plain.least_faults(units, settings) == plain.faults_of(units, settings, pages)
   }
 }
 
