@@ -2,6 +2,8 @@
 
 pub module
 
+import u128
+
 part lines, planner, rules, proofs/evenness, proofs/lines, proofs/order, proofs/planner
 
 // A distance, in a unit of the caller's choice, such as tenths of a millimeter.

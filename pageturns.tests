@@ -61,6 +61,27 @@ test "of two layouts that look alike, the one with the longer pause wins" {
   expect sketch("00290020000", sheet) == "0029 / 002 / 0000"
 }
 
+test "the longer pause still wins when a page is measured in micrometers" {
+  a4 = Settings { ..sheet, page_width: 210_000, page_height: 297_000 }
+  (pauses, first_end) = each(("0092002000900090000", 3), ("0029002000900090000", 4))
+  units = bars(pauses).map(bar => Unit { ..bar, width: 210_000, height: 70_000 })
+  expect paginate(units, a4).map(page => page.units.end) == [first_end, 7, 11, 15, 19]
+}
+
+test "an endless pause doesn't hide the difference between earlier ones" {
+  var units = bars("002900200000000")
+  units[10].pause = Duration.from_seconds(Int.max_value())
+  expect paginate(units, sheet).map(page => page.units.end) == [4, 7, 11, 15]
+
+  (units[2].pause, units[3].pause) = (9s, 2s)
+  expect paginate(units, sheet).map(page => page.units.end) == [3, 7, 11, 15]
+}
+
+test "turns that can never have enough time still take the longest pauses" {
+  never_enough = Settings { ..sheet, turn_time: Duration.from_seconds(Int.max_value()) }
+  expect sketch("09000900090000", never_enough) == "09(00) ! 0009 ! 0009 ! 0000"
+}
+
 test "a unit that's larger than a page is refused" {
   large = each(Unit { width: 11, height: 1 }, Unit { width: 1, height: 5 })
   expect paginate(bars("00") + [large, large], sheet) fails UnitTooLarge { index: 2 }

@@ -5,16 +5,18 @@
 part of pageturns
 
 // What's wrong with some pages. Costs are compared field by field, so the worst fault comes first.
+// They're exact, since a sum that was rounded or clamped would decide ties that belong to the later
+// fields. That's why times are in microseconds, and not Durations.
 data Cost {
   hurried_turns: Int = 0,
-  missing_time: Duration = 0s,
+  missing_time: i128 = 0,
   blanks: Int = 0,
   missing_previews: Int = 0,
   pages: Int = 0,
   // The sum of the squares of the pages' spare areas, which is least when they share it evenly.
-  looseness: F64 = 0.0,
+  looseness: Squares = Squares {},
   // The pauses at the turns, negated, so that a tie goes to the longer ones.
-  haste: Duration = 0s,
+  haste: i128 = 0,
 }
 
 fn Cost.is_below(self, other: Cost) -> Bool {
@@ -26,9 +28,20 @@ fn Cost.is_below(self, other: Cost) -> Bool {
   }
 
   if @pages != other.pages { return @pages < other.pages }
-  if @looseness != other.looseness { return @looseness < other.looseness }
+  if @looseness != other.looseness { return @looseness.is_below(other.looseness) }
   @haste < other.haste
 }
+
+// A sum of squares, as its lowest 64 bits and the rest, since even one may not fit in an i128.
+data Squares { high: i128 = 0, low: u64 = 0 }
+
+fn Squares.plus_square_of(self, side: u64) -> Squares {
+  square = u128.mul_wide(side, side)
+  low = i128(@low) + square.low
+  Squares { high: @high + square.high + (low >> 64), low: u64.wrap(low) }
+}
+
+fn Squares.is_below(self, other: Squares) -> Bool { (@high, @low) < (other.high, other.low) }
 
 // The best layout from some unit on: where its first page ends, and what all of its pages cost.
 data Plan { end: Size, cost: Cost }
@@ -40,7 +53,7 @@ fn Plans.on(self, side: Side) -> Plan {
 }
 
 // A page that the planner is trying.
-data Trial { start: Size, end: Size, spare_area: F64, has_room_for_more: Bool }
+data Trial { start: Size, end: Size, spare_area: u64, has_room_for_more: Bool }
 
 // Returns the plans from each unit, and empty ones for the end of the material.
 fn plan_pages(units: [Unit], settings: Settings) -> List<Plans> {
@@ -89,7 +102,7 @@ fn allowed_pages(units: [Unit], settings: Settings, start: Size) -> List<Trial> 
     }
 
     unit = units[start + count - 1]
-    spare_area -= F64(unit.width) * F64(unit.height)
+    spare_area -= u64(unit.width) * u64(unit.height)
 
     // The longest page is always allowed, so there's always a layout.
     is_longest = count == heights.size - 1
@@ -107,7 +120,7 @@ fn allowed_pages(units: [Unit], settings: Settings, start: Size) -> List<Trial> 
   trials
 }
 
-fn Settings.page_area(self) -> F64 { F64(@page_width) * F64(@page_height) }
+fn Settings.page_area(self) -> u64 { u64(@page_width) * u64(@page_height) }
 
 fn best_plan(
   units: [Unit],
@@ -154,13 +167,15 @@ fn cost_with(units: [Unit], settings: Settings, side: Side, trial: Trial, rest: 
   if trial.start == trial.end { cost.blanks += 1 }
 
   // The last page is expected to be short.
-  if trial.end < units.size { cost.looseness += trial.spare_area.powi(2) }
+  if trial.end < units.size {
+    cost.looseness = rest.looseness.plus_square_of(trial.spare_area)
+  }
 
   match break_at(units, settings, side, trial.end) {
-    :turn => if trial.end > 0 { cost.haste -= units[trial.end - 1].pause }
+    :turn => if trial.end > 0 { cost.haste -= units[trial.end - 1].pause.micros() }
     :hurried_turn(missing) => {
       cost.hurried_turns += 1
-      cost.missing_time += missing
+      cost.missing_time += missing.micros()
       if settings.max_preview > 0 and not trial.has_room_for_more { cost.missing_previews += 1 }
     }
     :facing | :end => {}
