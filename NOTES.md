@@ -22,6 +22,8 @@
 ## Other rules
 - Empty material has no pages, and the last page is never blank.
 - A booklet may begin with a blank page. It's turned before the performance, so it's never hurried.
+- The fullest and most even pages have the least sum of squares of their spare areas, which are what
+  their own units don't cover. The last page isn't counted. The longest pauses are the most in total.
 - Any gain in a hurried turn's pause, however small, is worth a blank page or a looser one.
 - The most even lines have the least sum of squares of their spare widths, preview included. The last
   line of a paragraph, or of the material, isn't counted, so it may be short.

@@ -86,6 +86,7 @@ For all material and settings, given enough memory:
 - A break between facing pages never counts as a turn.
 - A turn is flagged as hurried exactly when its pause is too short, with the time that it lacks.
 - No permitted layout has fewer hurried turns. So if one has none, neither does the result.
+- No permitted layout beats the result on the tie-breaks, in the order that's given above.
 - Only a hurried turn has a preview. It's of the very next units, and as long as fits and is allowed.
   On the page, it comes after all of the page's own units.
 - `paginate` always ends, never panics, and fails only for a unit that's larger than a page.
@@ -95,8 +96,9 @@ The claims are on `paginate` in [pageturns.stet](pageturns.stet), and their term
 
 ## What's only tested
 
-- How ties are broken, and that a blank on the left would never do better. Small random pieces are
-  compared with a search through every layout.
+- That a blank on the left would never do better. The proofs only count a layout as permitted if
+  its blanks are on the right. Small random pieces are compared with a search through every layout,
+  and pieces of up to 5,000 bars with a plain planner, and both of those try either side.
 - That where some lines have to be uneven to fit, those above them are still the most even ones if
   there's room for that. Random pages are compared with a search through every way to break them.
 - That `UnitTooLarge` names the first such unit.

@@ -136,6 +136,16 @@ pub fn paginate(units: [Unit], settings: Settings) -> List<Page> fails UnitTooLa
     }
   }
 
+  // Nor does any win one of the tie-breaks.
+  claim if succeeds {
+    every rival: List<Span> {
+      if is_layout(units, settings, rival) {
+        faults(units, settings, result.map(page => page.units))
+          .is_no_worse_than(faults(units, settings, rival))
+      }
+    }
+  }
+
   if units.find_where(unit => not unit.fits_page(settings)) is some(index) {
     fail UnitTooLarge { index }
   }
@@ -151,6 +161,9 @@ pub fn paginate(units: [Unit], settings: Settings) -> List<Page> fails UnitTooLa
     invariant pages.count(page => page.after is :hurried_turn(_))
         + plans[start].on(side).cost.hurried_turns
       == plans[0].on(settings.view.first_side()).cost.hurried_turns
+    invariant faults(units, settings, pages.map(page => page.units))
+        .plus(plans[start].on(side).cost.faults())
+      == plans[0].on(settings.view.first_side()).cost.faults()
     invariant (side is :right) == is_turned(settings.view, pages.size)
     invariant every number, page in pages {
       is_allowed_page(
@@ -168,7 +181,10 @@ pub fn paginate(units: [Unit], settings: Settings) -> List<Page> fails UnitTooLa
     invariant every page in pages { page.is_even(units, settings) }
 
     end = plans[start].on(side).end
+    prove is_best(units, settings, plans, side, start, plans[start].on(side))
+    spec before = pages.map(page => page.units)
     pages.push(set_page(units, settings, side, start, end))
+    prove pages.map(page => page.units)[..before.size] == before
     start = end
     side = settings.view.side_after(side)
   }

@@ -20,6 +20,8 @@ data Cost {
 }
 
 fn Cost.is_below(self, other: Cost) -> Bool {
+  claim result == not other.faults().is_no_worse_than(@faults())
+
   if @hurried_turns != other.hurried_turns { return @hurried_turns < other.hurried_turns }
   if @missing_time != other.missing_time { return @missing_time < other.missing_time }
   if @blanks != other.blanks { return @blanks < other.blanks }
@@ -36,6 +38,10 @@ fn Cost.is_below(self, other: Cost) -> Bool {
 data Squares { high: i128 = 0, low: u64 = 0 }
 
 fn Squares.plus_square_of(self, side: u64) -> Squares {
+  proved require @high <= 1 << 126
+  claim result.value() == @value() + side * side
+  claim result.high <= @high + (1 << 64)
+
   square = u128.mul_wide(side, side)
   low = i128(@low) + square.low
   Squares { high: @high + square.high + (low >> 64), low: u64.wrap(low) }
@@ -65,8 +71,11 @@ fn plan_pages(units: [Unit], settings: Settings) -> List<Plans> {
   for start in reverse 0..units.size {
     invariant are_best(units, settings, plans, start) and are_short(plans)
 
+    spec before = plans
     var trials = allowed_pages(units, settings, start)
     plans[start].left = best_plan(units, settings, :left, trials, plans)
+    prove is_best(units, settings, before, :left, start, plans[start].left)
+    spec halfway = plans
 
     // A blank on the left would do nothing that one on the right can't. This one leads to the plan
     // that was just made.
@@ -80,6 +89,8 @@ fn plan_pages(units: [Unit], settings: Settings) -> List<Plans> {
     }
 
     plans[start].right = best_plan(units, settings, :right, trials, plans)
+    prove is_best(units, settings, halfway, :right, start, plans[start].right)
+    proof one_more_is_best(units, settings, before, halfway, plans, start)
   }
 
   plans
@@ -91,6 +102,7 @@ fn allowed_pages(units: [Unit], settings: Settings, start: Size) -> List<Trial> 
   claim result.size > 0
   claim are_allowed(units, settings, :left, start, result)
   claim are_complete(units, settings, :left, start, result)
+  claim every trial in result { trial.start == start and trial.is_measured(units, settings) }
 
   heights = least_heights(units, settings, start)
   var trials = List<Trial>(), spare_area = settings.page_area()
@@ -101,6 +113,11 @@ fn allowed_pages(units: [Unit], settings: Settings, start: Size) -> List<Trial> 
       }
     }
 
+    invariant every trial in trials { trial.start == start and trial.is_measured(units, settings) }
+    invariant spare_area
+      == settings.page_width * settings.page_height - area(units, start, start + count - 1)
+
+    proof area_fits(units, settings, start, start + count, settings.page_height)
     unit = units[start + count - 1]
     spare_area -= u64(unit.width) * u64(unit.height)
 
@@ -129,14 +146,17 @@ fn best_plan(
   trials: [Trial],
   plans: [Plans],
 ) -> Plan {
-  proved require are_short(plans) and every trial in trials { trial.end <= units.size }
-  claim trials.any(trial => trial.end == result.end)
+  proved require are_short(plans) and every trial in trials { trial.is_measured(units, settings) }
+  claim trials.any(
+    trial => trial.end == result.end
+      and result.cost.faults() == faults_from(units, settings, plans, side, trial.start, trial.end)
+  )
   claim result.cost.has_pages_at_most(
     plans[result.end].on(settings.view.side_after(side)).cost.pages + 1
   )
-  claim result.cost.hurried_turns == hurried_from(units, settings, plans, side, result.end)
   claim every trial in trials {
-    result.cost.hurried_turns <= hurried_from(units, settings, plans, side, trial.end)
+    result.cost.faults()
+      .is_no_worse_than(faults_from(units, settings, plans, side, trial.start, trial.end))
   }
 
   next_side = settings.view.side_after(side)
@@ -144,11 +164,14 @@ fn best_plan(
   for at, trial in trials {
     invariant (best is none) == (at == 0)
     invariant if best is some(found) {
-      trials.any(each => each.end == found.end)
+      trials.any(
+        each => each.end == found.end
+          and found.cost.faults() == faults_from(units, settings, plans, side, each.start, each.end)
+      )
         and found.cost.has_pages_at_most(plans[found.end].on(next_side).cost.pages + 1)
-        and found.cost.hurried_turns == hurried_from(units, settings, plans, side, found.end)
         and every tried in trials[..at] {
-          found.cost.hurried_turns <= hurried_from(units, settings, plans, side, tried.end)
+          found.cost.faults()
+            .is_no_worse_than(faults_from(units, settings, plans, side, tried.start, tried.end))
         }
     }
 
@@ -162,6 +185,11 @@ fn best_plan(
 
 // The cost of a page together with the pages after it, which cost `rest`.
 fn cost_with(units: [Unit], settings: Settings, side: Side, trial: Trial, rest: Cost) -> Cost {
+  proved require trial.is_measured(units, settings) and rest.has_pages_at_most(1 << 60)
+  claim result.faults()
+    == page_faults(units, settings, side is :right, trial.start, trial.end).plus(rest.faults())
+  claim result.has_pages_at_most(rest.pages + 1)
+
   var cost = rest
   cost.pages += 1
   if trial.start == trial.end { cost.blanks += 1 }

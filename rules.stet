@@ -110,6 +110,80 @@ spec fn hurried_turns(units: [Unit], settings: Settings, pages: [Span]) -> Int {
   )
 }
 
+// What's wrong with some pages. Times are in microseconds.
+spec data Faults {
+  hurried_turns: Int = 0,
+  missing_time: Int = 0,
+  blanks: Int = 0,
+  missing_previews: Int = 0,
+  pages: Int = 0,
+  looseness: Int = 0,
+  haste: Int = 0,
+}
+
+// A fault only matters if those that are listed before it are tied.
+spec fn Faults.is_no_worse_than(self, other: Faults) -> Bool {
+  (@hurried_turns, @missing_time, @blanks, @missing_previews, @pages, @looseness, @haste)
+    <= (
+      other.hurried_turns,
+      other.missing_time,
+      other.blanks,
+      other.missing_previews,
+      other.pages,
+      other.looseness,
+      other.haste,
+    )
+}
+
+spec fn Faults.plus(self, other: Faults) -> Faults {
+  Faults {
+    hurried_turns: @hurried_turns + other.hurried_turns,
+    missing_time: @missing_time + other.missing_time,
+    blanks: @blanks + other.blanks,
+    missing_previews: @missing_previews + other.missing_previews,
+    pages: @pages + other.pages,
+    looseness: @looseness + other.looseness,
+    haste: @haste + other.haste,
+  }
+}
+
+spec fn area(units: [Unit], start: Int, end: Int) -> Int {
+  if not (0 <= start <= end <= units.size) { return 0 }
+  units[start..end].sum(unit => unit.width * unit.height)
+}
+
+spec fn page_faults(
+  units: [Unit],
+  settings: Settings,
+  turned: Bool,
+  start: Int,
+  end: Int,
+) -> Faults {
+  opaque
+
+  hurried = is_hurried(units, settings, turned, end)
+  pause = if turned and 0 < end < units.size { units[end - 1].pause.micros() } else { 0 }
+  lacks_room = settings.max_preview > 0 and not fits_on_page(units, settings, start, end + 1)
+  spare = settings.page_width * settings.page_height - area(units, start, end)
+
+  Faults {
+    hurried_turns: if hurried { 1 } else { 0 },
+    missing_time: if hurried { settings.turn_time.micros() - pause } else { 0 },
+    blanks: if start == end { 1 } else { 0 },
+    missing_previews: if hurried and lacks_room { 1 } else { 0 },
+    pages: 1,
+    looseness: if end < units.size { spare * spare } else { 0 },
+    haste: if hurried { 0 } else { -pause },
+  }
+}
+
+spec fn faults(units: [Unit], settings: Settings, pages: [Span]) -> Faults {
+  last = pages.last() else return Faults {}
+  number = pages.size - 1
+  faults(units, settings, pages[..number])
+    .plus(page_faults(units, settings, is_turned(settings.view, number), last.start, last.end))
+}
+
 spec fn Page.is_flagged_truly(self, units: [Unit], settings: Settings, turned: Bool) -> Bool {
   end = @units.end
   match @after {

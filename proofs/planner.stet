@@ -28,20 +28,41 @@ spec fn are_complete(
   }
 }
 
-// The hurried turns of a page that ends at `end`, and of the plan that follows it.
-spec fn hurried_from(
+spec fn Trial.is_measured(self, units: [Unit], settings: Settings) -> Bool {
+  @start <= @end <= units.size
+    and @spare_area == settings.page_width * settings.page_height - area(units, @start, @end)
+    and @has_room_for_more == fits_on_page(units, settings, @start, @end + 1)
+}
+
+spec fn Squares.value(self) -> Int { @high * (1 << 64) + @low }
+
+spec fn Cost.faults(self) -> Faults {
+  Faults {
+    hurried_turns: @hurried_turns,
+    missing_time: @missing_time,
+    blanks: @blanks,
+    missing_previews: @missing_previews,
+    pages: @pages,
+    looseness: @looseness.value(),
+    haste: @haste,
+  }
+}
+
+// The faults of a page, and of the plan that follows it.
+spec fn faults_from(
   units: [Unit],
   settings: Settings,
   plans: [Plans],
   side: Side,
+  start: Int,
   end: Int,
-) -> Int {
-  if not (0 <= end < plans.size) { return 0 }
-  plans[end].on(settings.view.side_after(side)).cost.hurried_turns
-    + if is_hurried(units, settings, side is :right, end) { 1 } else { 0 }
+) -> Faults {
+  if not (0 <= end < plans.size) { return Faults {} }
+  page_faults(units, settings, side is :right, start, end)
+    .plus(plans[end].on(settings.view.side_after(side)).cost.faults())
 }
 
-// A plan's first page is allowed, its count is right, and no other first page leads to a lower one.
+// A plan's first page is allowed, its cost is right, and no other first page leads to a lower one.
 spec fn is_best(
   units: [Unit],
   settings: Settings,
@@ -51,10 +72,10 @@ spec fn is_best(
   plan: Plan,
 ) -> Bool {
   is_allowed_page(units, settings, side is :right, start, plan.end)
-    and plan.cost.hurried_turns == hurried_from(units, settings, plans, side, plan.end)
+    and plan.cost.faults() == faults_from(units, settings, plans, side, start, plan.end)
     and every end in start..=units.size {
       if is_allowed_page(units, settings, side is :right, start, end) {
-        plan.cost.hurried_turns <= hurried_from(units, settings, plans, side, end)
+        plan.cost.faults().is_no_worse_than(faults_from(units, settings, plans, side, start, end))
       }
     }
 }
@@ -62,12 +83,66 @@ spec fn is_best(
 spec fn are_best(units: [Unit], settings: Settings, plans: [Plans], start: Int) -> Bool {
   plans.size == units.size + 1
     and start >= 0
-    and plans[units.size].left.cost.hurried_turns == 0
-    and plans[units.size].right.cost.hurried_turns == 0
+    and plans[units.size].left.cost.faults() == Faults {}
+    and plans[units.size].right.cost.faults() == Faults {}
     and every at in start..units.size {
       is_best(units, settings, plans, :left, at, plans[at].left)
         and is_best(units, settings, plans, :right, at, plans[at].right)
     }
+}
+
+// A plan depends only on the later plans, and a right-hand one on the left-hand one beside it.
+proof fn stays_best(
+  units: [Unit],
+  settings: Settings,
+  before: [Plans],
+  plans: [Plans],
+  side: Side,
+  start: Int,
+  plan: Plan,
+) {
+  require before.size == plans.size, plans.size == units.size + 1
+  require is_best(units, settings, before, side, start, plan)
+  require every at in start + 1..plans.size { plans[at] == before[at] }
+  require side is :left or plans[start].left == before[start].left
+  claim is_best(units, settings, plans, side, start, plan)
+
+  prove every end in start..=units.size {
+    if is_allowed_page(units, settings, side is :right, start, end) {
+      faults_from(units, settings, plans, side, start, end)
+        == faults_from(units, settings, before, side, start, end)
+    }
+  }
+}
+
+proof fn one_more_is_best(
+  units: [Unit],
+  settings: Settings,
+  before: [Plans],
+  halfway: [Plans],
+  plans: [Plans],
+  start: Int,
+) {
+  require 0 <= start < units.size, are_best(units, settings, before, start + 1)
+  require halfway.size == before.size, plans.size == before.size
+  require every at in start + 1..plans.size { plans[at] == before[at] and plans[at] == halfway[at] }
+  require plans[start].left == halfway[start].left
+  require is_best(units, settings, before, :left, start, plans[start].left)
+  require is_best(units, settings, halfway, :right, start, plans[start].right)
+  claim are_best(units, settings, plans, start)
+
+  stays_best(units, settings, halfway, plans, :right, start, plans[start].right)
+  prove every at in start..units.size {
+    is_best(units, settings, plans, :left, at, plans[at].left)
+  } by {
+    stays_best(units, settings, before, plans, :left, at, plans[at].left)
+  }
+
+  prove every at in start + 1..units.size {
+    is_best(units, settings, plans, :right, at, plans[at].right)
+  } by {
+    stays_best(units, settings, before, plans, :right, at, plans[at].right)
+  }
 }
 
 spec fn side_of(view: View, number: Int) -> Side {
@@ -85,11 +160,15 @@ proof fn plan_beats_prefix(
   require are_best(units, settings, plans, 0), is_layout(units, settings, rival)
   require 0 <= count <= rival.size
   decreases count
-  claim plans[0].on(settings.view.first_side()).cost.hurried_turns
-    <= hurried_turns(units, settings, rival[..count])
-      + plans[if count == 0 { 0 } else { rival[count - 1].end }].on(
-        side_of(settings.view, count)
-      ).cost.hurried_turns
+  claim plans[0].on(settings.view.first_side()).cost
+    .faults()
+    .is_no_worse_than(
+      faults(units, settings, rival[..count]).plus(
+        plans[if count == 0 { 0 } else { rival[count - 1].end }].on(
+          side_of(settings.view, count)
+        ).cost.faults()
+      )
+    )
 
   if count > 0 {
     plan_beats_prefix(units, settings, plans, rival, count - 1)
@@ -99,26 +178,72 @@ proof fn plan_beats_prefix(
   }
 }
 
+proof fn faults_count_hurried_turns(units: [Unit], settings: Settings, pages: [Span]) {
+  decreases pages.size
+  claim faults(units, settings, pages).hurried_turns == hurried_turns(units, settings, pages)
+
+  if pages.size > 0 {
+    faults_count_hurried_turns(units, settings, pages[..pages.size - 1])
+  }
+}
+
 proof fn plan_beats_all(units: [Unit], settings: Settings, plans: [Plans]) {
   require are_best(units, settings, plans, 0)
   claim every rival: List<Span> {
     if is_layout(units, settings, rival) {
       plans[0].on(settings.view.first_side()).cost.hurried_turns
-        <= hurried_turns(units, settings, rival)
+          <= hurried_turns(units, settings, rival)
+        and plans[0].on(settings.view.first_side()).cost
+          .faults()
+          .is_no_worse_than(faults(units, settings, rival))
     }
   } by {
+    faults_count_hurried_turns(units, settings, rival)
     plan_beats_prefix(units, settings, plans, rival, rival.size)
   }
 }
 
 spec fn Cost.has_pages_at_most(self, limit: Int) -> Bool {
-  @hurried_turns <= @pages and @blanks <= @pages and @missing_previews <= @pages and @pages <= limit
+  @hurried_turns <= @pages
+    and @blanks <= @pages
+    and @missing_previews <= @pages
+    and @pages <= limit
+    and @missing_time <= @pages * (1 << 60)
+    and @looseness.high <= @pages * (1 << 64)
+    and -@haste <= @pages * (1 << 60)
 }
 
-// Each unit needs at most a page and a blank, which shows that no count overflows.
+// Each unit needs at most a page and a blank, which shows that no count or sum overflows.
 spec fn are_short(plans: [Plans]) -> Bool {
   every at, both in plans {
     both.left.cost.has_pages_at_most(2 * (plans.size - at) - 1)
       and both.right.cost.has_pages_at_most(2 * (plans.size - at))
+  }
+}
+
+proof fn line_area_fits(units: [Unit], start: Int, end: Int, height: Int) {
+  require 0 <= start <= end <= units.size, every at in start..end { units[at].height <= height }
+  decreases end - start
+  claim area(units, start, end) <= units[start..end].sum(unit => unit.width) * height
+
+  if start < end { line_area_fits(units, start, end - 1, height) }
+}
+
+// Units that fit have no more area than their room, so a page's spare area is never negative.
+proof fn area_fits(units: [Unit], settings: Settings, start: Int, end: Int, room: Int) {
+  require 0 <= start <= end <= units.size, fits_in(units, settings, start, end, room)
+  decreases end - start
+  claim area(units, start, end) <= settings.page_width * room
+
+  prove every cut in start..end {
+    if is_line(units, settings, cut, end)
+        and fits_in(units, settings, start, cut, room - tallest(units, cut, end)) {
+      area(units, start, end) <= settings.page_width * room
+    }
+  } by {
+    area_fits(units, settings, start, cut, room - tallest(units, cut, end))
+    line_area_fits(units, cut, end, tallest(units, cut, end))
+    prove area(units, cut, end) <= settings.page_width * tallest(units, cut, end)
+    prove area(units, start, end) == area(units, start, cut) + area(units, cut, end)
   }
 }
