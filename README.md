@@ -80,7 +80,8 @@ For all material and settings, given enough memory:
 
 - Every unit appears once and in order, apart from marked previews.
 - No line is wider than the page, no page's lines are taller than it, and no line goes on past
-  `ends_line`. No page is emptier than is allowed, or blank where that isn't allowed.
+  `ends_line`. No page is emptier than is allowed, or blank where that isn't allowed. The last page
+  is never blank, and no turn leads straight to a blank page.
 - A page's lines are the most even ones for its units and preview, unless all of the most even ways
   to break them are too tall for the page.
 - A break between facing pages never counts as a turn.
@@ -89,7 +90,8 @@ For all material and settings, given enough memory:
 - No permitted layout beats the result on the tie-breaks, in the order that's given above.
 - Only a hurried turn has a preview. It's of the very next units, and as long as fits and is allowed.
   On the page, it comes after all of the page's own units.
-- `paginate` always ends, never panics, and fails only for a unit that's larger than a page.
+- `paginate` always ends, never panics, and fails only for a unit that's larger than a page. It
+  names the first such unit.
 
 The claims are on `paginate` in [pageturns.stet](pageturns.stet), and their terms are in
 [rules.stet](rules.stet).
@@ -101,6 +103,6 @@ The claims are on `paginate` in [pageturns.stet](pageturns.stet), and their term
   and pieces of up to 5,000 bars with a plain planner, and both of those try either side.
 - That where some lines have to be uneven to fit, those above them are still the most even ones if
   there's room for that. Random pages are compared with a search through every way to break them.
-- That `UnitTooLarge` names the first such unit.
+- `Span.slice`, `Page.is_blank`, the default settings, and the example above.
 
 The ranges of the numbers that you pass are checked at run time, unless your program proves them.

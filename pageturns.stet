@@ -93,6 +93,12 @@ pub fn paginate(units: [Unit], settings: Settings) -> List<Page> fails UnitTooLa
   claim terminates
   claim fails
     == units.any(unit => unit.width > settings.page_width or unit.height > settings.page_height)
+  claim if fails UnitTooLarge { index } {
+    index == units.find_where(
+      unit => unit.width > settings.page_width or unit.height > settings.page_height
+    )
+  }
+
   claim if succeeds { is_layout(units, settings, result.map(page => page.units)) }
   claim if succeeds {
     every number, page in result {
@@ -123,6 +129,15 @@ pub fn paginate(units: [Unit], settings: Settings) -> List<Page> fails UnitTooLa
     every number, page in result {
       (page.after is :end) == (number == result.size - 1)
         and (is_turned(settings.view, number) or page.after is :facing | :end)
+    }
+  }
+
+  // A reader is never made to turn to a blank page, or left to finish on one.
+  claim if succeeds {
+    every number, page in result {
+      if page.units.start == page.units.end {
+        page.after is not :end and (number == 0 or result[number - 1].after is :facing)
+      }
     }
   }
 

@@ -156,3 +156,18 @@ test "the lines that hold only a preview are at the foot of the page" {
   expect lines.map(line => (line.units.slice("abcdef".bytes), line.preview.slice("abcdef".bytes)))
     == [("a", ""), ("b", ""), ("", "c"), ("", "d")]
 }
+
+test "the defaults are those that README.md gives" {
+  expect sheet
+    == Settings { ..sheet, view: :single, min_fullness: 50, allows_blanks: true, max_preview: 2 }
+  expect Unit { width: 1, height: 1 } == Unit { width: 1, height: 1, pause: 0s, ends_line: false }
+}
+
+test "the example in README.md is laid out as it shows" {
+  var units = List.filled(20, Unit { width: 45, height: 60 })
+  units[10].pause = 3s
+
+  pages = paginate(units, Settings { page_width: 180, page_height: 250, turn_time: 2s })
+  expect pages.map(page => page.lines.map(line => line.units.end)) == [[3, 7, 11], [15, 19, 20]]
+  expect pages.map(page => page.after) == [:turn, :end]
+}
