@@ -127,6 +127,8 @@ fn break_lines(units: [Unit], settings: Settings, start: Size, end: Size) -> Lis
     }
 
     chosen = best else panic("the units were measured to fit in the room that's left")
+
+    // If even lines fit, the row with the best rank is the last line of some that do.
     prove if fits_evenly(units, settings, start, at, room) {
       is_even_cut(units, settings, start, chosen.start, at, room)
     }

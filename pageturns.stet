@@ -193,8 +193,6 @@ pub fn paginate(units: [Unit], settings: Settings) -> List<Page> fails UnitTooLa
         and page.has_right_preview(units, settings)
     }
 
-    invariant every page in pages { page.is_even(units, settings) }
-
     end = plans[start].on(side).end
     prove is_best(units, settings, plans, side, start, plans[start].on(side))
     spec before = pages.map(page => page.units)

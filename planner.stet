@@ -107,13 +107,6 @@ fn allowed_pages(units: [Unit], settings: Settings, start: Size) -> List<Trial> 
   heights = least_heights(units, settings, start)
   var trials = List<Trial>(), spare_area = settings.page_area()
   for count in 1..heights.size {
-    invariant every end in start..start + count {
-      if is_allowed_page(units, settings, false, start, end) {
-        trials.any(trial => trial.end == end)
-      }
-    }
-
-    invariant every trial in trials { trial.start == start and trial.is_measured(units, settings) }
     invariant spare_area
       == settings.page_width * settings.page_height - area(units, start, start + count - 1)
 

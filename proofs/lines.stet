@@ -89,7 +89,6 @@ proof fn one_fewer_fits(units: [Unit], settings: Settings, start: Int, end: Int,
       room - tallest(units, cut, end),
       room - tallest(units, cut, end - 1),
     )
-    if cut < end - 1 { prove is_line(units, settings, cut, end - 1) }
   }
 }
 

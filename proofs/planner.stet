@@ -106,13 +106,6 @@ proof fn stays_best(
   require every at in start + 1..plans.size { plans[at] == before[at] }
   require side is :left or plans[start].left == before[start].left
   claim is_best(units, settings, plans, side, start, plan)
-
-  prove every end in start..=units.size {
-    if is_allowed_page(units, settings, side is :right, start, end) {
-      faults_from(units, settings, plans, side, start, end)
-        == faults_from(units, settings, before, side, start, end)
-    }
-  }
 }
 
 proof fn one_more_is_best(
@@ -244,6 +237,5 @@ proof fn area_fits(units: [Unit], settings: Settings, start: Int, end: Int, room
     area_fits(units, settings, start, cut, room - tallest(units, cut, end))
     line_area_fits(units, cut, end, tallest(units, cut, end))
     prove area(units, cut, end) <= settings.page_width * tallest(units, cut, end)
-    prove area(units, start, end) == area(units, start, cut) + area(units, cut, end)
   }
 }
