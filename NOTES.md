@@ -8,6 +8,9 @@
   under the minimum, and so may a page that has no room for the next unit.
 - **What is best when some turns have to be hurried?** We take the fewest hurried turns, and only
   then the least missing time. So one very hurried turn beats two slightly hurried ones.
+- **How even must lines be when the most even ones are too tall for the page?** We take less even
+  ones that fit, and those aren't always the most even of all that do. Finding those is a knapsack
+  problem, which some pages would make very slow.
 
 ## Rules that must always hold
 1. Every unit appears once and in order, apart from marked previews.
@@ -27,7 +30,5 @@
 - Any gain in a hurried turn's pause, however small, is worth a blank page or a looser one.
 - The most even lines have the least sum of squares of their spare widths, preview included. The last
   line of a paragraph, or of the material, isn't counted, so it may be short.
-- If the most even lines are too tall for the page, it gets less even ones that fit. Those aren't
-  always the most even of all that fit.
 - A preview doesn't count toward a page's fullness, and doesn't stop its turn from being hurried.
 - A unit may have no width or no height.

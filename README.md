@@ -83,7 +83,7 @@ For all material and settings, given enough memory:
   `ends_line`. No page is emptier than is allowed, or blank where that isn't allowed. The last page
   is never blank, and no turn leads straight to a blank page.
 - A page's lines are the most even ones for its units and preview, unless all of the most even ways
-  to break them are too tall for the page.
+  to break them are too tall for the page. Then the lines fit, but others that fit may be more even.
 - A break between facing pages never counts as a turn.
 - A turn is flagged as hurried exactly when its pause is too short, with the time that it lacks.
 - No permitted layout has fewer hurried turns. So if one has none, neither does the result.
@@ -94,7 +94,7 @@ For all material and settings, given enough memory:
   names the first such unit.
 
 The claims are on `paginate` in [pageturns.stet](pageturns.stet), and their terms are in
-[rules.stet](rules.stet).
+[rules.stet](rules.stet). [NOTES.md](NOTES.md) says how fullness and evenness are measured.
 
 ## What's only tested
 
