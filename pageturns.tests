@@ -51,6 +51,26 @@ test "a page may be under the minimum if the next unit doesn't fit on it" {
   expect pages.map(page => page.after) == [:turn, :end]
 }
 
+test "a page isn't left under the minimum just to cover the pages more evenly" {
+  // A narrow picture, two steps and a full-page picture, with time to turn after each of them.
+  units = [(2, 6), (10, 4), (10, 2), (10, 10)].map(((width, height)) => Unit {
+    width: Length(width),
+    height: Length(height),
+    pause: 2s,
+  })
+
+  pages = paginate(units, Settings { ..sheet, page_height: 10 })
+  expect pages.map(page => page.lines.sum(line => line.height)) == [6, 6, 10]
+}
+
+test "a page isn't left under the minimum just to save a page" {
+  steps = [(3, 0s), (2, 0s), (5, 2s), (5, 0s), (5, 2s), (4, 2s), (10, 0s)]
+  units = steps.map(((height, pause)) => Unit { width: 10, height: Length(height), pause })
+  pages = paginate(units, Settings { ..spreads, page_height: 10 })
+  expect pages.map(page => page.lines.sum(line => line.height)) == [5, 5, 5, 9, 10]
+  expect pages.map(page => page.after) == [:facing, :turn, :facing, :turn, :end]
+}
+
 test "a turn that has to be hurried takes the longest pause, and says what it's short by" {
   pages = paginate(bars("001000"), sheet)
   expect pages.map(page => (page.units.end, page.after)) == [(3, :hurried_turn(1s)), (6, :end)]
