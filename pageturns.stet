@@ -161,6 +161,17 @@ pub fn paginate(units: [Unit], settings: Settings) -> List<Page> fails UnitTooLa
     }
   }
 
+  // A reader never gets a blank page or an underfull one, if full pages leave time for every turn.
+  claim if succeeds {
+    every rival: List<Span> {
+      if is_layout(units, settings, rival)
+          and are_all_full(units, settings, rival)
+          and hurried_turns(units, settings, rival) == 0 {
+        are_all_full(units, settings, result.map(page => page.units))
+      }
+    }
+  }
+
   if units.find_where(unit => not unit.fits_page(settings)) is some(index) {
     fail UnitTooLarge { index }
   }

@@ -45,6 +45,14 @@ spec fn is_full_enough(units: [Unit], settings: Settings, start: Int, end: Int) 
   }
 }
 
+// Whether no page is blank, and none but the last is under the minimum, for any reason.
+spec fn are_all_full(units: [Unit], settings: Settings, pages: [Span]) -> Bool {
+  every page in pages {
+    page.start < page.end
+      and (page.end == units.size or is_full_enough(units, settings, page.start, page.end))
+  }
+}
+
 // Whether the reader has to turn a page to see the next one. Pages are numbered from 0.
 spec fn is_turned(view: View, number: Int) -> Bool {
   match view {
@@ -115,6 +123,7 @@ spec data Faults {
   hurried_turns: Int = 0,
   missing_time: Int = 0,
   blanks: Int = 0,
+  underfull_pages: Int = 0,
   missing_previews: Int = 0,
   pages: Int = 0,
   looseness: Int = 0,
@@ -123,11 +132,21 @@ spec data Faults {
 
 // A fault only matters if those that are listed before it are tied.
 spec fn Faults.is_no_worse_than(self, other: Faults) -> Bool {
-  (@hurried_turns, @missing_time, @blanks, @missing_previews, @pages, @looseness, @haste)
+  (
+    @hurried_turns,
+    @missing_time,
+    @blanks,
+    @underfull_pages,
+    @missing_previews,
+    @pages,
+    @looseness,
+    @haste,
+  )
     <= (
       other.hurried_turns,
       other.missing_time,
       other.blanks,
+      other.underfull_pages,
       other.missing_previews,
       other.pages,
       other.looseness,
@@ -140,6 +159,7 @@ spec fn Faults.plus(self, other: Faults) -> Faults {
     hurried_turns: @hurried_turns + other.hurried_turns,
     missing_time: @missing_time + other.missing_time,
     blanks: @blanks + other.blanks,
+    underfull_pages: @underfull_pages + other.underfull_pages,
     missing_previews: @missing_previews + other.missing_previews,
     pages: @pages + other.pages,
     looseness: @looseness + other.looseness,
@@ -163,6 +183,7 @@ spec fn page_faults(
 
   hurried = is_hurried(units, settings, turned, end)
   pause = if turned and 0 < end < units.size { units[end - 1].pause.micros() } else { 0 }
+  is_underfull = start < end < units.size and not is_full_enough(units, settings, start, end)
   lacks_room = settings.max_preview > 0 and not fits_on_page(units, settings, start, end + 1)
   spare = settings.page_width * settings.page_height - area(units, start, end)
 
@@ -170,6 +191,7 @@ spec fn page_faults(
     hurried_turns: if hurried { 1 } else { 0 },
     missing_time: if hurried { settings.turn_time.micros() - pause } else { 0 },
     blanks: if start == end { 1 } else { 0 },
+    underfull_pages: if is_underfull { 1 } else { 0 },
     missing_previews: if hurried and lacks_room { 1 } else { 0 },
     pages: 1,
     looseness: if end < units.size { spare * spare } else { 0 },

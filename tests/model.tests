@@ -21,6 +21,30 @@ test "small pieces keep every rule, and no layout is better" (seed: u64) {
   }
 }
 
+test "no page is blank or under the minimum, if full pages leave time for every turn" (seed: u64) {
+  var rng = random.new(seed)
+  for _ in 0..50 {
+    // Like a recipe's steps and pictures, these units often leave a page no room for the next.
+    settings = Settings { ..random_settings(edit rng), page_height: 10, turn_time: 1s }
+    units = List.filled_by(7, _ => Unit { ..random_unit(edit rng, settings), ends_line: true })
+
+    could_be_full =
+      all_layouts(units, settings, []).any(spans => is_full_and_unhurried(units, settings, spans))
+    spans = paginate(units, settings).map(page => page.units)
+    expect is_full_and_unhurried(units, settings, spans) == could_be_full
+  }
+}
+
+fn is_full_and_unhurried(units: [Unit], settings: Settings, pages: [Span]) -> Bool {
+  for number, page in pages {
+    after = expected_break(units, settings, number, page.end)
+    if after is :hurried_turn(_) or page.start == page.end { return false }
+    if after is not :end and not is_full(units[page.start..page.end], settings) { return false }
+  }
+
+  true
+}
+
 // These values reach the ends of their types' ranges.
 test "any material is refused for an oversized unit, or else laid out" (
   units: List<Unit>,
@@ -120,7 +144,11 @@ fn is_allowed(units: [Unit], settings: Settings, page: Span) -> Bool {
   own = units[page.start..page.end]
   if not fits(own, settings) { return false }
   if page.end == units.size or not fits(units[page.start..page.end + 1], settings) { return true }
-  all_heights(own, settings)
+  is_full(own, settings)
+}
+
+fn is_full(units: [Unit], settings: Settings) -> Bool {
+  all_heights(units, settings)
     .all(height => height * 100 >= settings.min_fullness * settings.page_height)
 }
 
@@ -194,5 +222,10 @@ fn faults(units: [Unit], settings: Settings, pages: [Span]) -> List<Int> {
   }
 
   blanks = pages.count(page => page.start == page.end)
-  [hurried, missing_time, blanks, unpreviewed, pages.size, looseness, -pauses]
+  underfull = pages.count(
+    page => page.start < page.end < units.size
+      and not is_full(units[page.start..page.end], settings)
+  )
+
+  [hurried, missing_time, blanks, underfull, unpreviewed, pages.size, looseness, -pauses]
 }

@@ -7,10 +7,10 @@ import pageturns { Page, Settings, Unit }
 // What's wrong with some pages, in the order that README.md gives. Times are in microseconds.
 pub data Faults { amounts: List<big.Integer> }
 
-fn no_faults() -> Faults { Faults { amounts: List.filled(7, big.Integer.from_int(0)) } }
+fn no_faults() -> Faults { Faults { amounts: List.filled(8, big.Integer.from_int(0)) } }
 
 fn Faults.plus(self, other: Faults) -> Faults {
-  Faults { amounts: List.filled_by(7, at => @amounts[at].add(other.amounts[at])) }
+  Faults { amounts: List.filled_by(8, at => @amounts[at].add(other.amounts[at])) }
 }
 
 fn Faults.is_below(self, other: Faults) -> Bool {
@@ -32,17 +32,16 @@ pub fn least_faults(units: [Unit], settings: Settings) -> Faults {
     for size, height in heights {
       end = start + size
       has_room = size + 1 < heights.size
-      is_full = height * 100 >= settings.min_fullness * settings.page_height
       is_allowed = if size == 0 {
         settings.allows_blanks and settings.view is not :single
       } else {
-        is_full or not has_room or end == units.size
+        is_full(height, settings) or not has_room or end == units.size
       }
 
       if not is_allowed { continue }
       for number in 0..2 {
         earlier = reached[start][number] else continue
-        total = earlier.plus(page_faults(units, settings, number, start, end, has_room))
+        total = earlier.plus(page_faults(units, settings, number, start, end, heights))
         keep_better(edit reached[end][1 - number], total)
       }
     }
@@ -62,8 +61,8 @@ pub fn faults_of(units: [Unit], settings: Settings, pages: [Page]) -> Faults {
   var total = no_faults()
   for number, page in pages {
     (start, end) = (page.units.start, page.units.end)
-    has_room = end - start + 1 < heights_from(units, settings, start).size
-    total = total.plus(page_faults(units, settings, number, start, end, has_room))
+    heights = heights_from(units, settings, start)
+    total = total.plus(page_faults(units, settings, number, start, end, heights))
   }
 
   total
@@ -76,8 +75,9 @@ fn page_faults(
   number: Int,
   start: Int,
   end: Int,
-  has_room: Bool,
+  heights: [Int],
 ) -> Faults {
+  has_room = end - start + 1 < heights.size
   faces_next = settings.view == if number % 2 == 0 { :spreads } else { :booklet }
   is_turned = 0 < end < units.size and not faces_next
   pause = if is_turned { units[end - 1].pause.micros() } else { 0 }
@@ -91,12 +91,17 @@ fn page_faults(
       one_if(is_hurried),
       big.Integer.from_int(if is_hurried { settings.turn_time.micros() - pause } else { 0 }),
       one_if(start == end),
+      one_if(start < end < units.size and not is_full(heights[end - start], settings)),
       one_if(is_hurried and settings.max_preview > 0 and not has_room),
       one_if(true),
       big.Integer.from_i128(if end < units.size { spare } else { 0 }).pow(2),
       big.Integer.from_int(if is_hurried { 0 } else { -pause }),
     ],
   }
+}
+
+fn is_full(height: Int, settings: Settings) -> Bool {
+  height * 100 >= settings.min_fullness * settings.page_height
 }
 
 fn one_if(is_so: Bool) -> big.Integer {
