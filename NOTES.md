@@ -4,8 +4,10 @@
 - **How is a page's fullness measured?** We take the share of the page's height that its units need
   when their lines are set as tightly as they can be. So a page can't be made "full enough" by
   spreading a few units over many nearly empty lines.
-- **What if no layout is full enough?** We never refuse material for that. The last page may be
-  under the minimum, and so may a page that has no room for the next unit.
+- **When may a page be under the minimum?** The last page always may. We never refuse material for
+  its fullness, so a page that has no room for the next unit may be too. We take such a page where
+  it can't be avoided, but also to gain time at a turn or to save a blank. The alternative is to keep
+  the minimum whenever that's possible, and accept more hurried turns and blanks.
 - **What is best when some turns have to be hurried?** We take the fewest hurried turns, and only
   then the least missing time. So one very hurried turn beats two slightly hurried ones.
 - **How even must lines be when the most even ones are too tall for the page?** We take less even
@@ -14,7 +16,8 @@
 
 ## Rules that must always hold
 1. Every unit appears once and in order, apart from marked previews.
-2. Nothing runs off the side or the foot of a page, and no page is emptier than I allowed.
+2. Nothing runs off the side or the foot of a page. No page but the last is emptier than I allowed,
+   unless the next unit doesn't fit on it, and no layout avoids that without less time or more blanks.
 3. A break between facing pages never counts as a turn.
 4. A turn is flagged as hurried exactly when its pause is shorter than the time that a turn takes.
 5. If the fullness that I allow permits a layout with time for every turn, I get no hurried turns.
@@ -27,6 +30,7 @@
 - A booklet may begin with a blank page. It's turned before the performance, so it's never hurried.
 - The fullest and most even pages have the least sum of squares of their spare areas, which are what
   their own units don't cover. The last page isn't counted. The longest pauses are the most in total.
+- Pages under the minimum are only counted, so one very empty page beats two that just miss it.
 - Any gain in a hurried turn's pause, however small, is worth a blank page or a looser one.
 - The most even lines have the least sum of squares of their spare widths, preview included. The last
   line of a paragraph, or of the material, isn't counted, so it may be short.

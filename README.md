@@ -49,7 +49,7 @@ the space between units and between lines in them. A pause can't be negative.
 | `page_width`, `page_height` | | The part of a page that's inside its margins. |
 | `turn_time` | | A turn is hurried if its pause is shorter than this. |
 | `view` | `:single` | `:spreads` shows pages 1 and 2 together. `:booklet` shows 1 alone, then 2 and 3. |
-| `min_fullness` | 50 | The percent of a page's height that its units must need, set as tightly as they can be. The last page may be emptier, and so may one with no room for the next unit. |
+| `min_fullness` | 50 | The percent of a page's height that its units must need, set as tightly as they can be. The last page may be emptier. So may one with no room for the next unit, but only if avoiding that is impossible, or would cost time at a turn or take a blank page. |
 | `allows_blanks` | `true` | Whether a right-hand page may be blank. It has no effect on single pages. |
 | `max_preview` | 2 | The most units in a preview. Zero turns previews off. |
 
@@ -68,8 +68,9 @@ the space between units and between lines in them. A pause can't be negative.
 ### How it chooses
 
 Of the layouts that the settings permit, it takes the one with the fewest hurried turns. Ties go, in
-this order, to the least missing time, the fewest blanks, the fewest hurried turns with no room for
-a preview, the fewest pages, the fullest and most even pages before the last, and the longest pauses.
+this order, to the least missing time, the fewest blanks, the fewest pages under `min_fullness`, the
+fewest hurried turns with no room for a preview, the fewest pages, the fullest and most even pages
+before the last, and the longest pauses.
 
 The time taken grows with the number of units, times the units on a page, times the units on a line.
 We measured about 0.1 s for 100,000 bars, and 1.5 s for 100,000 words at 570 to a page.
@@ -88,6 +89,8 @@ For all material and settings, given enough memory:
 - A turn is flagged as hurried exactly when its pause is too short, with the time that it lacks.
 - No permitted layout has fewer hurried turns. So if one has none, neither does the result.
 - No permitted layout beats the result on the tie-breaks, in the order that's given above.
+- If some layout has time for every turn, with no blank and no page but the last under
+  `min_fullness`, then so does the result.
 - Only a hurried turn has a preview. It's of the very next units, and as long as fits and is allowed.
   On the page, it comes after all of the page's own units.
 - `paginate` always ends, never panics, and fails only for a unit that's larger than a page. It

@@ -35,7 +35,8 @@ pub data Settings {
   turn_time: Time,
   view: View = :single,
   // How much of a page's height its units have to need, with their lines set tightly. The last page
-  // may be emptier, and so may a page that has no room for the next unit.
+  // may be emptier, and so may a page that has no room for the next unit, but only if avoiding
+  // that is impossible, or would cost time at a turn or take a blank page.
   min_fullness: Percent = 50,
   // Whether a right-hand page may be left blank to move a turn. A single page never is.
   allows_blanks: Bool = true,
@@ -213,6 +214,7 @@ pub fn paginate(units: [Unit], settings: Settings) -> List<Page> fails UnitTooLa
     side = settings.view.side_after(side)
   }
 
+  proof best_keeps_pages_full(units, settings, pages.map(page => page.units))
   proof pages_are_in_order(pages, units.size)
   proof previews_come_last(units, settings, pages)
   pages

@@ -11,6 +11,7 @@ data Cost {
   hurried_turns: Int = 0,
   missing_time: i128 = 0,
   blanks: Int = 0,
+  underfull_pages: Int = 0,
   missing_previews: Int = 0,
   pages: Int = 0,
   // The sum of the squares of the pages' spare areas, which is least when they share it evenly.
@@ -25,6 +26,7 @@ fn Cost.is_below(self, other: Cost) -> Bool {
   if @hurried_turns != other.hurried_turns { return @hurried_turns < other.hurried_turns }
   if @missing_time != other.missing_time { return @missing_time < other.missing_time }
   if @blanks != other.blanks { return @blanks < other.blanks }
+  if @underfull_pages != other.underfull_pages { return @underfull_pages < other.underfull_pages }
   if @missing_previews != other.missing_previews {
     return @missing_previews < other.missing_previews
   }
@@ -59,7 +61,7 @@ fn Plans.on(self, side: Side) -> Plan {
 }
 
 // A page that the planner is trying.
-data Trial { start: Size, end: Size, spare_area: u64, has_room_for_more: Bool }
+data Trial { start: Size, end: Size, spare_area: u64, is_underfull: Bool, has_room_for_more: Bool }
 
 // Returns the plans from each unit, and empty ones for the end of the material.
 fn plan_pages(units: [Unit], settings: Settings) -> List<Plans> {
@@ -84,6 +86,7 @@ fn plan_pages(units: [Unit], settings: Settings) -> List<Plans> {
         start,
         end: start,
         spare_area: settings.page_area(),
+        is_underfull: false,
         has_room_for_more: true,
       })
     }
@@ -96,7 +99,7 @@ fn plan_pages(units: [Unit], settings: Settings) -> List<Plans> {
   plans
 }
 
-// Returns each page from `start` that fits and is full enough, from the shortest to the longest.
+// Returns each page from `start` that the settings permit, from the shortest to the longest.
 fn allowed_pages(units: [Unit], settings: Settings, start: Size) -> List<Trial> {
   proved require start < units.size and units[start].fits_page(settings)
   claim result.size > 0
@@ -117,11 +120,13 @@ fn allowed_pages(units: [Unit], settings: Settings, start: Size) -> List<Trial> 
     // The longest page is always allowed, so there's always a layout.
     is_longest = count == heights.size - 1
     prove fits_in(units, settings, start, start + count, heights[count])
-    if is_longest or heights[count] * 100 >= settings.min_fullness * settings.page_height {
+    is_full = heights[count] * 100 >= settings.min_fullness * settings.page_height
+    if is_longest or is_full {
       trials.push(Trial {
         start,
         end: start + count,
         spare_area,
+        is_underfull: not is_full,
         has_room_for_more: not is_longest,
       })
     }
@@ -189,6 +194,7 @@ fn cost_with(units: [Unit], settings: Settings, side: Side, trial: Trial, rest: 
 
   // The last page is expected to be short.
   if trial.end < units.size {
+    if trial.is_underfull { cost.underfull_pages += 1 }
     cost.looseness = rest.looseness.plus_square_of(trial.spare_area)
   }
 

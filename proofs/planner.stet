@@ -31,6 +31,7 @@ spec fn are_complete(
 spec fn Trial.is_measured(self, units: [Unit], settings: Settings) -> Bool {
   @start <= @end <= units.size
     and @spare_area == settings.page_width * settings.page_height - area(units, @start, @end)
+    and @is_underfull == (@start < @end and not is_full_enough(units, settings, @start, @end))
     and @has_room_for_more == fits_on_page(units, settings, @start, @end + 1)
 }
 
@@ -41,6 +42,7 @@ spec fn Cost.faults(self) -> Faults {
     hurried_turns: @hurried_turns,
     missing_time: @missing_time,
     blanks: @blanks,
+    underfull_pages: @underfull_pages,
     missing_previews: @missing_previews,
     pages: @pages,
     looseness: @looseness.value(),
@@ -180,6 +182,38 @@ proof fn faults_count_hurried_turns(units: [Unit], settings: Settings, pages: [S
   }
 }
 
+// Pages that are all full and never hurried are just those with none of the four worst faults.
+proof fn faults_show_full_pages(units: [Unit], settings: Settings, pages: [Span]) {
+  require every page in pages { page.end <= units.size }
+  decreases pages.size
+
+  spec total = faults(units, settings, pages)
+  claim total.hurried_turns >= 0 and total.missing_time >= 0
+  claim total.hurried_turns > 0 or total.missing_time == 0
+  claim total.blanks >= 0 and total.underfull_pages >= 0
+  claim are_all_full(units, settings, pages) == (total.blanks + total.underfull_pages == 0)
+
+  if pages.size > 0 {
+    faults_show_full_pages(units, settings, pages[..pages.size - 1])
+  }
+}
+
+proof fn best_keeps_pages_full(units: [Unit], settings: Settings, best: [Span]) {
+  require is_layout(units, settings, best)
+  claim every rival: List<Span> {
+    if is_layout(units, settings, rival)
+        and faults(units, settings, best).is_no_worse_than(faults(units, settings, rival))
+        and are_all_full(units, settings, rival)
+        and hurried_turns(units, settings, rival) == 0 {
+      are_all_full(units, settings, best)
+    }
+  } by {
+    faults_count_hurried_turns(units, settings, rival)
+    faults_show_full_pages(units, settings, rival)
+    faults_show_full_pages(units, settings, best)
+  }
+}
+
 proof fn plan_beats_all(units: [Unit], settings: Settings, plans: [Plans]) {
   require are_best(units, settings, plans, 0)
   claim every rival: List<Span> {
@@ -199,6 +233,7 @@ proof fn plan_beats_all(units: [Unit], settings: Settings, plans: [Plans]) {
 spec fn Cost.has_pages_at_most(self, limit: Int) -> Bool {
   @hurried_turns <= @pages
     and @blanks <= @pages
+    and @underfull_pages <= @pages
     and @missing_previews <= @pages
     and @pages <= limit
     and @missing_time <= @pages * (1 << 60)
