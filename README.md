@@ -89,6 +89,7 @@ For all material and settings, given enough memory:
 - A turn is flagged as hurried exactly when its pause is too short, with the time that it lacks.
 - No permitted layout has fewer hurried turns. So if one has none, neither does the result.
 - No permitted layout beats the result on the tie-breaks, in the order that's given above.
+  Nor would one that had blanks on the left.
 - If some layout has time for every turn, with no blank and no page but the last under
   `min_fullness`, then so does the result.
 - Only a hurried turn has a preview. It's of the very next units, and as long as fits and is allowed.
@@ -101,11 +102,11 @@ The claims are on `paginate` in [pageturns.stet](pageturns.stet), and their term
 
 ## What's only tested
 
-- That a blank on the left would never do better. The proofs only count a layout as permitted if
-  its blanks are on the right. Small random pieces are compared with a search through every layout,
-  and pieces of up to 5,000 bars with a plain planner, and both of those try either side.
 - That where some lines have to be uneven to fit, those above them are still the most even ones if
   there's room for that. Random pages are compared with a search through every way to break them.
 - `Span.slice`, `Page.is_blank`, the default settings, and the example above.
+
+Small random pieces are also compared with a search through every layout, and pieces of up to 5,000
+bars with a plain planner.
 
 The ranges of the numbers that you pass are checked at run time, unless your program proves them.

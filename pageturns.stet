@@ -145,7 +145,7 @@ pub fn paginate(units: [Unit], settings: Settings) -> List<Page> fails UnitTooLa
   // No layout that the settings permit has fewer hurried turns. So if one has none, nor does this.
   claim if succeeds {
     every rival: List<Span> {
-      if is_layout(units, settings, rival) {
+      if is_rival(units, settings, rival) {
         result.count(page => page.after is :hurried_turn(_))
           <= hurried_turns(units, settings, rival)
       }
@@ -155,7 +155,7 @@ pub fn paginate(units: [Unit], settings: Settings) -> List<Page> fails UnitTooLa
   // Nor does any win one of the tie-breaks.
   claim if succeeds {
     every rival: List<Span> {
-      if is_layout(units, settings, rival) {
+      if is_rival(units, settings, rival) {
         faults(units, settings, result.map(page => page.units))
           .is_no_worse_than(faults(units, settings, rival))
       }
@@ -165,7 +165,7 @@ pub fn paginate(units: [Unit], settings: Settings) -> List<Page> fails UnitTooLa
   // A reader never gets a blank page or an underfull one, if full pages leave time for every turn.
   claim if succeeds {
     every rival: List<Span> {
-      if is_layout(units, settings, rival)
+      if is_rival(units, settings, rival)
           and are_all_full(units, settings, rival)
           and hurried_turns(units, settings, rival) == 0 {
         are_all_full(units, settings, result.map(page => page.units))

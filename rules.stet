@@ -107,6 +107,15 @@ spec fn is_layout(units: [Unit], settings: Settings, pages: [Span]) -> Bool {
   }
 }
 
+// The layouts that the result has to be as good as. Unlike it, they may have blanks on the left.
+spec fn is_rival(units: [Unit], settings: Settings, pages: [Span]) -> Bool {
+  claim if is_layout(units, settings, pages) { result }
+
+  covers(pages, 0, units.size) and every page in pages {
+    is_allowed_page(units, settings, turned: true, start: page.start, end: page.end)
+  }
+}
+
 // Whether a page that ends at `end` is turned during the performance, without enough time.
 spec fn is_hurried(units: [Unit], settings: Settings, turned: Bool, end: Int) -> Bool {
   turned and 0 < end < units.size and units[end - 1].pause < settings.turn_time

@@ -144,6 +144,32 @@ spec fn side_of(view: View, number: Int) -> Side {
   if is_turned(view, number) { :right } else { :left }
 }
 
+// The page that follows a left-hand blank can move to the left, with the blank after it or dropped.
+proof fn left_blank_is_no_better(units: [Unit], settings: Settings, plans: [Plans], start: Int) {
+  require are_best(units, settings, plans, 0), is_allowed_page(units, settings, true, start, start)
+  require units.all(unit => unit.fits_page(settings))
+  claim plans[start].left.cost.faults()
+    .is_no_worse_than(faults_from(units, settings, plans, :left, start, start))
+
+  end = plans[start].right.end
+  prove is_best(units, settings, plans, :left, start, plans[start].left)
+  prove is_best(units, settings, plans, :right, start, plans[start].right)
+  if start < end < units.size {
+    prove is_best(units, settings, plans, :right, end, plans[end].right)
+    prove is_line(units, settings, end, end + 1)
+    prove fits_on_page(units, settings, end, end + 1)
+    prove is_allowed_page(units, settings, true, end, end)
+    prove plans[end].right.cost.faults()
+      .is_no_worse_than(faults_from(units, settings, plans, :right, end, end))
+  }
+
+  if start < end {
+    prove is_allowed_page(units, settings, false, start, end)
+    prove plans[start].left.cost.faults()
+      .is_no_worse_than(faults_from(units, settings, plans, :left, start, end))
+  }
+}
+
 // Switching to the plan after some of a layout's pages is no worse than switching after more.
 proof fn plan_beats_prefix(
   units: [Unit],
@@ -152,8 +178,8 @@ proof fn plan_beats_prefix(
   rival: [Span],
   count: Int,
 ) {
-  require are_best(units, settings, plans, 0), is_layout(units, settings, rival)
-  require 0 <= count <= rival.size
+  require are_best(units, settings, plans, 0), is_rival(units, settings, rival)
+  require units.all(unit => unit.fits_page(settings)), 0 <= count <= rival.size
   decreases count
   claim plans[0].on(settings.view.first_side()).cost
     .faults()
@@ -170,6 +196,7 @@ proof fn plan_beats_prefix(
     page = rival[count - 1]
     side = side_of(settings.view, count - 1)
     prove is_best(units, settings, plans, side, page.start, plans[page.start].on(side))
+    if page.start == page.end { left_blank_is_no_better(units, settings, plans, page.start) }
   }
 }
 
@@ -201,7 +228,7 @@ proof fn faults_show_full_pages(units: [Unit], settings: Settings, pages: [Span]
 proof fn best_keeps_pages_full(units: [Unit], settings: Settings, best: [Span]) {
   require is_layout(units, settings, best)
   claim every rival: List<Span> {
-    if is_layout(units, settings, rival)
+    if is_rival(units, settings, rival)
         and faults(units, settings, best).is_no_worse_than(faults(units, settings, rival))
         and are_all_full(units, settings, rival)
         and hurried_turns(units, settings, rival) == 0 {
@@ -215,9 +242,9 @@ proof fn best_keeps_pages_full(units: [Unit], settings: Settings, best: [Span]) 
 }
 
 proof fn plan_beats_all(units: [Unit], settings: Settings, plans: [Plans]) {
-  require are_best(units, settings, plans, 0)
+  require are_best(units, settings, plans, 0), units.all(unit => unit.fits_page(settings))
   claim every rival: List<Span> {
-    if is_layout(units, settings, rival) {
+    if is_rival(units, settings, rival) {
       plans[0].on(settings.view.first_side()).cost.hurried_turns
           <= hurried_turns(units, settings, rival)
         and plans[0].on(settings.view.first_side()).cost
