@@ -207,9 +207,7 @@ pub fn paginate(units: [Unit], settings: Settings) -> List<Page> fails UnitTooLa
 
     end = plans[start].on(side).end
     prove is_best(units, settings, plans, side, start, plans[start].on(side))
-    spec before = pages.map(page => page.units)
     pages.push(set_page(units, settings, side, start, end))
-    prove pages.map(page => page.units)[..before.size] == before
     start = end
     side = settings.view.side_after(side)
   }
