@@ -3,7 +3,10 @@
 ## Open questions about the spec
 - **How is a page's fullness measured?** We take the share of the page's height that its units need
   when their lines are set as tightly as they can be. So a page can't be made "full enough" by
-  spreading a few units over many nearly empty lines.
+  spreading a few units over many nearly empty lines. That can cost a hurried turn. If the rest in
+  README.md's example followed bar 8, it would be passed over, since those bars need 48% of a page,
+  though lines of 3, 3 and 2 would fill 72%. The alternative is to measure the lines as they're set,
+  with a second setting for how empty a line may be.
 - **When may a page be under the minimum?** The last page always may. We never refuse material for
   its fullness, so a page that has no room for the next unit may be too. We take such a page where
   it can't be avoided, but also to gain time at a turn or to save a blank. The alternative is to keep
@@ -11,8 +14,12 @@
 - **What is best when some turns have to be hurried?** We take the fewest hurried turns, and only
   then the least missing time. So one very hurried turn beats two slightly hurried ones.
 - **How even must lines be when the most even ones are too tall for the page?** We take less even
-  ones that fit, and those aren't always the most even of all that do. Finding those is a knapsack
-  problem, which some pages would make very slow.
+  ones that fit, and those aren't always the most even of all that do. On random music that affects
+  3% to 10% of pages, and at worst it leaves one bar alone on a line. The alternative is an exact
+  knapsack search. That's small on such music, but on a fine scale it can double with every three
+  units, so it would need a limit.
+- **How many units may a page hold?** We set no limit, but the planner is made for hundreds. Pages
+  of many thousands take seconds or minutes (see README.md), and would need another design.
 
 ## Rules that must always hold
 1. Every unit appears once and in order, apart from marked previews.

@@ -74,6 +74,7 @@ before the last, and the longest pauses.
 
 The time taken grows with the number of units, times the units on a page, times the units on a line.
 We measured about 0.1 s for 100,000 bars, and 1.5 s for 100,000 words at 570 to a page.
+Very large pages are slow: 40,000 words on one page took 20 s, and 4,000 units on one line took 17 s.
 
 ## What's proved
 
