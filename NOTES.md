@@ -1,45 +1,56 @@
 # Notes
 
 ## Open questions about the spec
-- **How is a page's fullness measured?** We take the share of the page's height that its units need
-  when their lines are set as tightly as they can be. So a page can't be made "full enough" by
-  spreading a few units over many nearly empty lines. That can cost a hurried turn. If the rest in
-  README.md's example followed bar 8, it would be passed over, since those bars need 48% of a page,
-  though lines of 3, 3 and 2 would fill 72%. The alternative is to measure the lines as they're set,
-  with a second setting for how empty a line may be.
-- **When may a page be under the minimum?** The last page always may. We never refuse material for
-  its fullness, so a page that has no room for the next unit may be too. We take such a page where
-  it can't be avoided, but also to gain time at a turn or to save a blank. The alternative is to keep
-  the minimum whenever that's possible, and accept more hurried turns and blanks.
-- **What is best when some turns have to be hurried?** We take the fewest hurried turns, and only
-  then the least missing time. So one very hurried turn beats two slightly hurried ones.
-- **How even must lines be when the most even ones are too tall for the page?** We take less even
-  ones that fit, and those aren't always the most even of all that do. On random music that affects
-  3% to 10% of pages, and at worst it leaves one bar alone on a line. The alternative is an exact
-  knapsack search. That's small on such music, but on a fine scale it can double with every three
-  units, so it would need a limit.
-- **How many units may a page hold?** We set no limit, but the planner is made for hundreds. Pages
-  of many thousands take seconds or minutes (see README.md), and would need another design.
+- **Should a preview stop where the route jumps away?** It shows the next units in print, as it does
+  with no route. Its first unit is always the one that the turn leads to. But if a passage ends
+  there, the rest may not be performed next, or at all. The alternative is to cut it short, which
+  needs a rule for a turn that's made several times and goes on differently each time.
 
 ## Rules that must always hold
-1. Every unit appears once and in order, apart from marked previews.
+1. Whatever the route, every unit appears once and in order, apart from marked previews.
 2. Nothing runs off the side or the foot of a page. No page but the last is emptier than I allowed,
    unless the next unit doesn't fit on it, and no layout avoids that without less time or more blanks.
-3. A break between facing pages never counts as a turn.
-4. A turn is flagged as hurried exactly when its pause is shorter than the time that a turn takes.
-5. If the fullness that I allow permits a layout with time for every turn, I get no hurried turns.
-6. A preview shows just what comes next, after all of the page's own units. A hurried turn has one if
-   it fits, and no other break does.
-7. My material is refused only if one of its units is larger than a page.
+3. A break between facing pages never counts as a turn, and nor does a jump between them.
+4. Whenever my route goes on to a unit that isn't in view, I'm told of a turn there, and it's flagged
+   as hurried exactly when its pause is shorter than the time that a turn takes. A turn that my route
+   never makes is never hurried.
+5. If the fullness that I allow permits a layout with time for every turn on my route, jumps
+   included, I get no hurried turns.
+6. A preview shows just what comes next in print, after all of the page's own units. A hurried turn
+   at a page's end has one if it fits. No other break does, and no jump does.
+7. My material is refused only if one of its units is larger than a page. My route is refused only if
+   one of its passages has no units or goes past the material.
 
 ## Other rules
 - Empty material has no pages, and the last page is never blank.
 - A booklet may begin with a blank page. It's turned before the performance, so it's never hurried.
+- A page's fullness is the share of its height that its units need when their lines are set as
+  tightly as they can be. Spreading them over more lines doesn't count, even to save a hurried turn.
+- A page with no room for the next unit may be under the minimum where that can't be avoided, and
+  also to gain time at a turn or to save a blank.
+- The fewest hurried turns come before the least missing time, so one very hurried turn beats two
+  slightly hurried ones.
 - The fullest and most even pages have the least sum of squares of their spare areas, which are what
   their own units don't cover. The last page isn't counted. The longest pauses are the most in total.
 - Pages under the minimum are only counted, so one very empty page beats two that just miss it.
 - Any gain in a hurried turn's pause, however small, is worth a blank page or a looser one.
 - The most even lines have the least sum of squares of their spare widths, preview included. The last
   line of a paragraph, or of the material, isn't counted, so it may be short.
+- When the most even lines are too tall for the page, it gets lines that fit, which needn't be the
+  most even of all that do. At worst that leaves one bar alone on a line.
+- There's no limit on the units that a page holds, but the planner is made for hundreds. Pages of
+  many thousands take seconds or minutes.
 - A preview doesn't count toward a page's fullness, and doesn't stop its turn from being hurried.
 - A unit may have no width or no height.
+
+### Routes
+- No route, or an empty one, means straight through.
+- A passage that starts just after the previous one's last unit is read on into, with that unit's own
+  pause. Going to any other is a jump, with the pause of the passage that it leaves.
+- A jump is in view if its two units are on the same page or on facing pages, not counting previews.
+  Any other is one turn, however many pages it crosses. Opening the pages at the start is free.
+- Hurried turns and missing time include jumps, and count each time that the turn is made. A page
+  with no room for its preview counts once. So does the pause of an unhurried turn at a page's end,
+  if the route makes that turn at all. A jump's pause doesn't count toward the longest pauses.
+- The fewest jumps that need a turn, hurried or not, is the tie-break just before the fewest pages.
+- A refusal names the first bad passage, but a unit that's too large is reported ahead of it.
