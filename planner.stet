@@ -8,14 +8,14 @@ part of pageturns
 // They're exact, since a sum that was rounded or clamped would decide ties that belong to the later
 // fields. That's why times are in microseconds, and not Durations.
 data Cost {
-  hurried_turns: Int = 0,
-  missing_time: i128 = 0,
+  hurried_turns: i128 = 0,
+  missing_time: Sum = Sum {},
   blanks: Int = 0,
   underfull_pages: Int = 0,
   missing_previews: Int = 0,
   pages: Int = 0,
   // The sum of the squares of the pages' spare areas, which is least when they share it evenly.
-  looseness: Squares = Squares {},
+  looseness: Sum = Sum {},
   // The pauses at the turns, negated, so that a tie goes to the longer ones.
   haste: i128 = 0,
 }
@@ -24,7 +24,7 @@ fn Cost.is_below(self, other: Cost) -> Bool {
   claim result == not other.faults().is_no_worse_than(@faults())
 
   if @hurried_turns != other.hurried_turns { return @hurried_turns < other.hurried_turns }
-  if @missing_time != other.missing_time { return @missing_time < other.missing_time }
+  if @missing_time != other.missing_time { return @missing_time.is_below(other.missing_time) }
   if @blanks != other.blanks { return @blanks < other.blanks }
   if @underfull_pages != other.underfull_pages { return @underfull_pages < other.underfull_pages }
   if @missing_previews != other.missing_previews {
@@ -36,20 +36,29 @@ fn Cost.is_below(self, other: Cost) -> Bool {
   @haste < other.haste
 }
 
-// A sum of squares, as its lowest 64 bits and the rest, since even one may not fit in an i128.
-data Squares { high: i128 = 0, low: u64 = 0 }
+// A total that may not fit in an i128, as its lowest 64 bits and the rest.
+data Sum { high: i128 = 0, low: u64 = 0 }
 
-fn Squares.plus_square_of(self, side: u64) -> Squares {
+fn Sum.plus(self, amount: i128) -> Sum {
+  proved require @high <= 1 << 126 and 0 <= amount <= 1 << 126
+  claim result.value() == @value() + amount
+  claim result.high <= @high + (1 << 64)
+
+  low = amount + @low
+  Sum { high: @high + (low >> 64), low: u64.wrap(low) }
+}
+
+fn Sum.plus_square_of(self, side: u64) -> Sum {
   proved require @high <= 1 << 126
   claim result.value() == @value() + side * side
   claim result.high <= @high + (1 << 64)
 
   square = u128.mul_wide(side, side)
   low = i128(@low) + square.low
-  Squares { high: @high + square.high + (low >> 64), low: u64.wrap(low) }
+  Sum { high: @high + square.high + (low >> 64), low: u64.wrap(low) }
 }
 
-fn Squares.is_below(self, other: Squares) -> Bool { (@high, @low) < (other.high, other.low) }
+fn Sum.is_below(self, other: Sum) -> Bool { (@high, @low) < (other.high, other.low) }
 
 // The best layout from some unit on: where its first page ends, and what all of its pages cost.
 data Plan { end: Size, cost: Cost }
@@ -202,7 +211,7 @@ fn cost_with(units: [Unit], settings: Settings, side: Side, trial: Trial, rest: 
     :turn => if trial.end > 0 { cost.haste -= units[trial.end - 1].pause.micros() }
     :hurried_turn(missing) => {
       cost.hurried_turns += 1
-      cost.missing_time += missing.micros()
+      cost.missing_time = rest.missing_time.plus(missing.micros())
       if settings.max_preview > 0 and not trial.has_room_for_more { cost.missing_previews += 1 }
     }
     :facing | :end => {}

@@ -35,12 +35,12 @@ spec fn Trial.is_measured(self, units: [Unit], settings: Settings) -> Bool {
     and @has_room_for_more == fits_on_page(units, settings, @start, @end + 1)
 }
 
-spec fn Squares.value(self) -> Int { @high * (1 << 64) + @low }
+spec fn Sum.value(self) -> Int { @high * (1 << 64) + @low }
 
 spec fn Cost.faults(self) -> Faults {
   Faults {
     hurried_turns: @hurried_turns,
-    missing_time: @missing_time,
+    missing_time: @missing_time.value(),
     blanks: @blanks,
     underfull_pages: @underfull_pages,
     missing_previews: @missing_previews,
@@ -263,7 +263,7 @@ spec fn Cost.has_pages_at_most(self, limit: Int) -> Bool {
     and @underfull_pages <= @pages
     and @missing_previews <= @pages
     and @pages <= limit
-    and @missing_time <= @pages * (1 << 60)
+    and @missing_time.high <= @pages * (1 << 64)
     and @looseness.high <= @pages * (1 << 64)
     and -@haste <= @pages * (1 << 60)
 }
