@@ -4,7 +4,7 @@ pub module
 
 import u128
 
-part lines, planner, rules, proofs/evenness, proofs/lines, proofs/order, proofs/planner
+part lines, planner, route, rules, proofs/evenness, proofs/lines, proofs/order, proofs/planner
 
 // A distance, in a unit of the caller's choice, such as tenths of a millimeter.
 pub type Length = Int where 0 <= it <= 0xffff_ffff
@@ -44,6 +44,16 @@ pub data Settings {
   max_preview: Size = 2,
 }
 
+// One part of a route, which is the order of performance. It has the units from `start` up to but
+// not including `end`.
+pub data Passage {
+  start: Size,
+  end: Size,
+  // How long the reader has a free hand before the next passage. It's ignored if there's none, or
+  // if that one starts at `end`, where the last unit's own pause applies.
+  pause: Time = 0s,
+}
+
 // The units from `start` up to but not including `end`, by their positions in the caller's list.
 pub data Span { start: Size, end: Size } where start <= end
 
@@ -67,7 +77,7 @@ pub data Line {
 }
 
 // What follows a page. After `facing` the next page is already in view. A hurried turn holds the
-// time that its pause is short by.
+// time that its pause is short by. A turn that the route never makes is a plain `turn`.
 pub type Break = facing | turn | hurried_turn(Duration) | end
 
 pub data Page {
@@ -81,6 +91,8 @@ pub data Page {
 // A blank page has no units of its own, but it may have a preview.
 pub fn Page.is_blank(self) -> Bool { @units.is_empty() }
 
+pub data Layout { pages: List<Page> }
+
 // The position of the first unit that's wider or taller than a page.
 pub data UnitTooLarge { index: Size }
 
@@ -88,7 +100,16 @@ UnitTooLarge is Shown {
   fn text(self) -> Text { "the unit at index {@index} is wider or taller than a page" }
 }
 
-// Lays the units out, with as few hurried turns as the settings permit.
+// The position of the first passage that has no units, or goes past the material.
+pub data InvalidPassage { index: Size }
+
+InvalidPassage is Shown {
+  fn text(self) -> Text {
+    "the passage at index {@index} has no units, or goes past the material"
+  }
+}
+
+// Lays out units that are read straight through, with as few hurried turns as the settings permit.
 pub fn paginate(units: [Unit], settings: Settings) -> List<Page> fails UnitTooLarge {
   claim never panics
   claim terminates
@@ -100,44 +121,77 @@ pub fn paginate(units: [Unit], settings: Settings) -> List<Page> fails UnitTooLa
     )
   }
 
-  claim if succeeds { is_layout(units, settings, result.map(page => page.units)) }
+  // So all that's claimed of `paginate_route` holds here too.
+  claim if succeeds { result == paginate_route(units, settings, []).pages }
+
+  layout = paginate_route(units, settings, []) catch InvalidPassage(_) {
+    panic("an empty route has no passage to refuse")
+  }
+
+  layout.pages
+}
+
+// Lays the units out, with as few hurried turns on the route as the settings permit. An empty route
+// goes straight through.
+pub fn paginate_route(units: [Unit], settings: Settings, route: [Passage]) -> Layout
+    fails UnitTooLarge | InvalidPassage {
+  spec too_large =
+    units.find_where(unit => unit.width > settings.page_width or unit.height > settings.page_height)
+  spec invalid =
+    route.find_where(passage => passage.end <= passage.start or passage.end > units.size)
+
+  claim never panics
+  claim terminates
+  claim fails == (too_large is not none or invalid is not none)
+  claim if fails UnitTooLarge { index } { index == too_large }
+  claim if fails InvalidPassage { index } { index == invalid and too_large is none }
+
   claim if succeeds {
-    every number, page in result {
+    is_layout(units, settings, result.pages.map(page => page.units))
+  }
+
+  claim if succeeds {
+    every number, page in result.pages {
       page.is_well_set(units, settings)
-        and page.is_flagged_truly(units, settings, is_turned(settings.view, number))
+        and page.is_flagged_truly(
+          units,
+          settings,
+          is_turned(settings.view, number),
+          times_read(route, page.units.end),
+        )
         and page.has_right_preview(units, settings)
     }
   }
 
   claim if succeeds {
-    every page in result { page.is_even(units, settings) }
+    every page in result.pages { page.is_even(units, settings) }
   }
 
   // A reader who goes through every line never skips a unit or repeats one.
   claim if succeeds {
-    result.flat_map(page => performed(page.lines)) == range_list(0, units.size)
+    result.pages.flat_map(page => performed(page.lines)) == range_list(0, units.size)
   }
 
   // A reader who goes down a page never meets its preview before the last of its own units.
   claim if succeeds {
-    every page in result {
+    every page in result.pages {
       seen(page.lines) == range_list(page.units.start, page.preview.end)
     }
   }
 
   // A reader is never told to turn a page that faces the next, or to stop before the last page.
   claim if succeeds {
-    every number, page in result {
-      (page.after is :end) == (number == result.size - 1)
+    every number, page in result.pages {
+      (page.after is :end) == (number == result.pages.size - 1)
         and (is_turned(settings.view, number) or page.after is :facing | :end)
     }
   }
 
   // A reader is never made to turn to a blank page, or left to finish on one.
   claim if succeeds {
-    every number, page in result {
+    every number, page in result.pages {
       if page.units.start == page.units.end {
-        page.after is not :end and (number == 0 or result[number - 1].after is :facing)
+        page.after is not :end and (number == 0 or result.pages[number - 1].after is :facing)
       }
     }
   }
@@ -146,8 +200,11 @@ pub fn paginate(units: [Unit], settings: Settings) -> List<Page> fails UnitTooLa
   claim if succeeds {
     every rival: List<Span> {
       if is_rival(units, settings, rival) {
-        result.count(page => page.after is :hurried_turn(_))
-          <= hurried_turns(units, settings, rival)
+        result.pages.sum(page => if page.after is :hurried_turn(_) {
+          times_read(route, page.units.end)
+        } else {
+          0
+        }) <= hurried_turns(units, settings, route, rival)
       }
     }
   }
@@ -156,8 +213,8 @@ pub fn paginate(units: [Unit], settings: Settings) -> List<Page> fails UnitTooLa
   claim if succeeds {
     every rival: List<Span> {
       if is_rival(units, settings, rival) {
-        faults(units, settings, result.map(page => page.units))
-          .is_no_worse_than(faults(units, settings, rival))
+        faults(units, settings, route, result.pages.map(page => page.units))
+          .is_no_worse_than(faults(units, settings, route, rival))
       }
     }
   }
@@ -167,8 +224,8 @@ pub fn paginate(units: [Unit], settings: Settings) -> List<Page> fails UnitTooLa
     every rival: List<Span> {
       if is_rival(units, settings, rival)
           and are_all_full(units, settings, rival)
-          and hurried_turns(units, settings, rival) == 0 {
-        are_all_full(units, settings, result.map(page => page.units))
+          and hurried_turns(units, settings, route, rival) == 0 {
+        are_all_full(units, settings, result.pages.map(page => page.units))
       }
     }
   }
@@ -177,18 +234,26 @@ pub fn paginate(units: [Unit], settings: Settings) -> List<Page> fails UnitTooLa
     fail UnitTooLarge { index }
   }
 
-  plans = plan_pages(units, settings)
-  proof plan_beats_all(units, settings, plans)
+  if route.find_where(passage => not passage.fits(units)) is some(index) {
+    fail InvalidPassage { index }
+  }
+
+  reads = count_reads(units, route)
+  plans = plan_pages(units, settings, reads)
+  proof plan_beats_all(units, settings, route, reads, plans)
   var pages = List<Page>(), start: Size = 0, side = settings.view.first_side()
   while start < units.size {
     decreases (units.size - start, if side is :right { 1 } else { 0 })
 
     // The pages so far hold the units before `start`, and the rest of the plan is still the best.
     invariant start <= units.size and covers(pages.map(page => page.units), 0, start)
-    invariant pages.count(page => page.after is :hurried_turn(_))
-        + plans[start].on(side).cost.hurried_turns
+    invariant pages.sum(page => if page.after is :hurried_turn(_) {
+      times_read(route, page.units.end)
+    } else {
+      0
+    }) + plans[start].on(side).cost.hurried_turns
       == plans[0].on(settings.view.first_side()).cost.hurried_turns
-    invariant faults(units, settings, pages.map(page => page.units))
+    invariant faults(units, settings, route, pages.map(page => page.units))
         .plus(plans[start].on(side).cost.faults())
       == plans[0].on(settings.view.first_side()).cost.faults()
     invariant (side is :right) == is_turned(settings.view, pages.size)
@@ -201,21 +266,26 @@ pub fn paginate(units: [Unit], settings: Settings) -> List<Page> fails UnitTooLa
         page.units.end,
       )
         and page.is_well_set(units, settings)
-        and page.is_flagged_truly(units, settings, is_turned(settings.view, number))
+        and page.is_flagged_truly(
+          units,
+          settings,
+          is_turned(settings.view, number),
+          times_read(route, page.units.end),
+        )
         and page.has_right_preview(units, settings)
     }
 
     end = plans[start].on(side).end
-    prove is_best(units, settings, plans, side, start, plans[start].on(side))
-    pages.push(set_page(units, settings, side, start, end))
+    prove is_best(units, settings, reads, plans, side, start, plans[start].on(side))
+    pages.push(set_page(units, settings, side, start, end, reads[end]))
     start = end
     side = settings.view.side_after(side)
   }
 
-  proof best_keeps_pages_full(units, settings, pages.map(page => page.units))
+  proof best_keeps_pages_full(units, settings, route, pages.map(page => page.units))
   proof pages_are_in_order(pages, units.size)
   proof previews_come_last(units, settings, pages)
-  pages
+  Layout { pages }
 }
 
 fn Unit.fits_page(self, settings: Settings) -> Bool {
@@ -233,15 +303,22 @@ fn View.side_after(self, side: Side) -> Side {
   if self is :single or side is :left { :right } else { :left }
 }
 
-fn set_page(units: [Unit], settings: Settings, side: Side, start: Size, end: Size) -> Page {
+fn set_page(
+  units: [Unit],
+  settings: Settings,
+  side: Side,
+  start: Size,
+  end: Size,
+  reads: Size,
+) -> Page {
   proved require is_allowed_page(units, settings, side is :right, start, end)
   claim result.units.start == start and result.units.end == end
   claim result.is_well_set(units, settings)
-  claim result.is_flagged_truly(units, settings, side is :right)
+  claim result.is_flagged_truly(units, settings, side is :right, reads)
   claim result.has_right_preview(units, settings)
   claim result.is_even(units, settings)
 
-  after = break_at(units, settings, side, end)
+  after = break_at(units, settings, side, end, reads)
   heights = least_heights(units, settings, start)
   longest_end = start + heights.size - 1
   preview_size = if after is :hurried_turn(_) {
@@ -263,13 +340,14 @@ fn set_page(units: [Unit], settings: Settings, side: Side, start: Size, end: Siz
   Page { units: Span { start, end }, preview, lines, after }
 }
 
-// What follows a page that ends just before the unit at `end`.
-fn break_at(units: [Unit], settings: Settings, side: Side, end: Size) -> Break {
+// What follows a page that ends just before the unit at `end`, where the route reads on that many
+// times.
+fn break_at(units: [Unit], settings: Settings, side: Side, end: Size, reads: Size) -> Break {
   if end == units.size { return :end }
   if side is :left { return :facing }
 
   // A blank first page is turned before the performance begins.
-  if end == 0 { return :turn }
+  if end == 0 or reads == 0 { return :turn }
   pause = units[end - 1].pause
   if pause < settings.turn_time { :hurried_turn(settings.turn_time - pause) } else { :turn }
 }

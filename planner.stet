@@ -73,19 +73,19 @@ fn Plans.on(self, side: Side) -> Plan {
 data Trial { start: Size, end: Size, spare_area: u64, is_underfull: Bool, has_room_for_more: Bool }
 
 // Returns the plans from each unit, and empty ones for the end of the material.
-fn plan_pages(units: [Unit], settings: Settings) -> List<Plans> {
+fn plan_pages(units: [Unit], settings: Settings, reads: [Size]) -> List<Plans> {
   proved require units.all(unit => unit.fits_page(settings))
-  claim are_best(units, settings, result, 0)
+  claim are_best(units, settings, reads, result, 0)
 
   done = Plan { end: units.size, cost: Cost {} }
   var plans = List.filled(units.size + 1, Plans { left: done, right: done })
   for start in reverse 0..units.size {
-    invariant are_best(units, settings, plans, start) and are_short(plans)
+    invariant are_best(units, settings, reads, plans, start) and are_short(plans)
 
     spec before = plans
     var trials = allowed_pages(units, settings, start)
-    plans[start].left = best_plan(units, settings, :left, trials, plans)
-    prove is_best(units, settings, before, :left, start, plans[start].left)
+    plans[start].left = best_plan(units, settings, reads, :left, trials, plans)
+    prove is_best(units, settings, reads, before, :left, start, plans[start].left)
     spec halfway = plans
 
     // A blank on the left would do nothing that one on the right can't. This one leads to the plan
@@ -100,9 +100,9 @@ fn plan_pages(units: [Unit], settings: Settings) -> List<Plans> {
       })
     }
 
-    plans[start].right = best_plan(units, settings, :right, trials, plans)
-    prove is_best(units, settings, halfway, :right, start, plans[start].right)
-    proof one_more_is_best(units, settings, before, halfway, plans, start)
+    plans[start].right = best_plan(units, settings, reads, :right, trials, plans)
+    prove is_best(units, settings, reads, halfway, :right, start, plans[start].right)
+    proof one_more_is_best(units, settings, reads, before, halfway, plans, start)
   }
 
   plans
@@ -149,6 +149,7 @@ fn Settings.page_area(self) -> u64 { u64(@page_width) * u64(@page_height) }
 fn best_plan(
   units: [Unit],
   settings: Settings,
+  reads: [Size],
   side: Side,
   trials: [Trial],
   plans: [Plans],
@@ -156,14 +157,15 @@ fn best_plan(
   proved require are_short(plans) and every trial in trials { trial.is_measured(units, settings) }
   claim trials.any(
     trial => trial.end == result.end
-      and result.cost.faults() == faults_from(units, settings, plans, side, trial.start, trial.end)
+      and result.cost.faults()
+        == faults_from(units, settings, reads, plans, side, trial.start, trial.end)
   )
   claim result.cost.has_pages_at_most(
     plans[result.end].on(settings.view.side_after(side)).cost.pages + 1
   )
   claim every trial in trials {
     result.cost.faults()
-      .is_no_worse_than(faults_from(units, settings, plans, side, trial.start, trial.end))
+      .is_no_worse_than(faults_from(units, settings, reads, plans, side, trial.start, trial.end))
   }
 
   next_side = settings.view.side_after(side)
@@ -173,16 +175,19 @@ fn best_plan(
     invariant if best is some(found) {
       trials.any(
         each => each.end == found.end
-          and found.cost.faults() == faults_from(units, settings, plans, side, each.start, each.end)
+          and found.cost.faults()
+            == faults_from(units, settings, reads, plans, side, each.start, each.end)
       )
         and found.cost.has_pages_at_most(plans[found.end].on(next_side).cost.pages + 1)
         and every tried in trials[..at] {
-          found.cost.faults()
-            .is_no_worse_than(faults_from(units, settings, plans, side, tried.start, tried.end))
+          found.cost.faults().is_no_worse_than(
+            faults_from(units, settings, reads, plans, side, tried.start, tried.end)
+          )
         }
     }
 
-    cost = cost_with(units, settings, side, trial, plans[trial.end].on(next_side).cost)
+    cost =
+      cost_with(units, settings, side, trial, reads[trial.end], plans[trial.end].on(next_side).cost)
     if best is some(plan) and plan.cost.is_below(cost) { continue }
     best = Plan { end: trial.end, cost }
   }
@@ -191,10 +196,18 @@ fn best_plan(
 }
 
 // The cost of a page together with the pages after it, which cost `rest`.
-fn cost_with(units: [Unit], settings: Settings, side: Side, trial: Trial, rest: Cost) -> Cost {
+fn cost_with(
+  units: [Unit],
+  settings: Settings,
+  side: Side,
+  trial: Trial,
+  reads: Size,
+  rest: Cost,
+) -> Cost {
   proved require trial.is_measured(units, settings) and rest.has_pages_at_most(1 << 60)
   claim result.faults()
-    == page_faults(units, settings, side is :right, trial.start, trial.end).plus(rest.faults())
+    == page_faults(units, settings, side is :right, reads, trial.start, trial.end)
+      .plus(rest.faults())
   claim result.has_pages_at_most(rest.pages + 1)
 
   var cost = rest
@@ -207,11 +220,11 @@ fn cost_with(units: [Unit], settings: Settings, side: Side, trial: Trial, rest: 
     cost.looseness = rest.looseness.plus_square_of(trial.spare_area)
   }
 
-  match break_at(units, settings, side, trial.end) {
-    :turn => if trial.end > 0 { cost.haste -= units[trial.end - 1].pause.micros() }
+  match break_at(units, settings, side, trial.end, reads) {
+    :turn => if trial.end > 0 and reads > 0 { cost.haste -= units[trial.end - 1].pause.micros() }
     :hurried_turn(missing) => {
-      cost.hurried_turns += 1
-      cost.missing_time = rest.missing_time.plus(missing.micros())
+      cost.hurried_turns += reads
+      cost.missing_time = rest.missing_time.plus(i128(reads) * missing.micros())
       if settings.max_preview > 0 and not trial.has_room_for_more { cost.missing_previews += 1 }
     }
     :facing | :end => {}

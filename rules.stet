@@ -116,15 +116,40 @@ spec fn is_rival(units: [Unit], settings: Settings, pages: [Span]) -> Bool {
   }
 }
 
-// Whether a page that ends at `end` is turned during the performance, without enough time.
-spec fn is_hurried(units: [Unit], settings: Settings, turned: Bool, end: Int) -> Bool {
-  turned and 0 < end < units.size and units[end - 1].pause < settings.turn_time
+spec fn is_route(units: [Unit], route: [Passage]) -> Bool {
+  every passage in route { passage.start < passage.end <= units.size }
 }
 
-spec fn hurried_turns(units: [Unit], settings: Settings, pages: [Span]) -> Int {
-  range_list(0, pages.size).count(
-    number => is_hurried(units, settings, is_turned(settings.view, number), pages[number].end)
-  )
+// Whether the passage at `at` goes straight on to the unit at `end` from the one before it. That
+// may be the first unit of the next passage.
+spec fn reads_on(route: [Passage], at: Int, end: Int) -> Bool {
+  if not (0 <= at < route.size) { return false }
+  route[at].start < end < route[at].end
+    or (end == route[at].end and at + 1 < route.size and route[at + 1].start == end)
+}
+
+// How many times the route reads on through a break at `end`.
+spec fn times_read(route: [Passage], end: Int) -> Int {
+  if route.size == 0 { return 1 }
+  range_list(0, route.size).count(at => reads_on(route, at, end))
+}
+
+// Whether a page that ends at `end` is turned during the performance, without enough time. The
+// route reads on from there `reads` times.
+spec fn is_hurried(units: [Unit], settings: Settings, turned: Bool, reads: Int, end: Int) -> Bool {
+  turned and reads > 0 and 0 < end < units.size and units[end - 1].pause < settings.turn_time
+}
+
+spec fn hurried_turns(units: [Unit], settings: Settings, route: [Passage], pages: [Span]) -> Int {
+  range_list(0, pages.size).sum(number => {
+    end = pages[number].end
+    reads = times_read(route, end)
+    if is_hurried(units, settings, is_turned(settings.view, number), reads, end) {
+      reads
+    } else {
+      0
+    }
+  })
 }
 
 // What's wrong with some pages. Times are in microseconds.
@@ -185,20 +210,26 @@ spec fn page_faults(
   units: [Unit],
   settings: Settings,
   turned: Bool,
+  reads: Int,
   start: Int,
   end: Int,
 ) -> Faults {
   opaque
 
-  hurried = is_hurried(units, settings, turned, end)
-  pause = if turned and 0 < end < units.size { units[end - 1].pause.micros() } else { 0 }
+  hurried = is_hurried(units, settings, turned, reads, end)
+  pause = if turned and reads > 0 and 0 < end < units.size {
+    units[end - 1].pause.micros()
+  } else {
+    0
+  }
+
   is_underfull = start < end < units.size and not is_full_enough(units, settings, start, end)
   lacks_room = settings.max_preview > 0 and not fits_on_page(units, settings, start, end + 1)
   spare = settings.page_width * settings.page_height - area(units, start, end)
 
   Faults {
-    hurried_turns: if hurried { 1 } else { 0 },
-    missing_time: if hurried { settings.turn_time.micros() - pause } else { 0 },
+    hurried_turns: if hurried { reads } else { 0 },
+    missing_time: if hurried { reads * (settings.turn_time.micros() - pause) } else { 0 },
     blanks: if start == end { 1 } else { 0 },
     underfull_pages: if is_underfull { 1 } else { 0 },
     missing_previews: if hurried and lacks_room { 1 } else { 0 },
@@ -208,20 +239,34 @@ spec fn page_faults(
   }
 }
 
-spec fn faults(units: [Unit], settings: Settings, pages: [Span]) -> Faults {
+spec fn faults(units: [Unit], settings: Settings, route: [Passage], pages: [Span]) -> Faults {
   last = pages.last() else return Faults {}
   number = pages.size - 1
-  faults(units, settings, pages[..number])
-    .plus(page_faults(units, settings, is_turned(settings.view, number), last.start, last.end))
+  faults(units, settings, route, pages[..number]).plus(
+    page_faults(
+      units,
+      settings,
+      is_turned(settings.view, number),
+      times_read(route, last.end),
+      last.start,
+      last.end,
+    )
+  )
 }
 
-spec fn Page.is_flagged_truly(self, units: [Unit], settings: Settings, turned: Bool) -> Bool {
+spec fn Page.is_flagged_truly(
+  self,
+  units: [Unit],
+  settings: Settings,
+  turned: Bool,
+  reads: Int,
+) -> Bool {
   end = @units.end
   match @after {
     :end => end == units.size
     :facing => end < units.size and not turned
-    :turn => end < units.size and turned and not is_hurried(units, settings, turned, end)
-    :hurried_turn(missing) => is_hurried(units, settings, turned, end)
+    :turn => end < units.size and turned and not is_hurried(units, settings, turned, reads, end)
+    :hurried_turn(missing) => is_hurried(units, settings, turned, reads, end)
       and missing == settings.turn_time - units[end - 1].pause
   }
 }

@@ -1,0 +1,71 @@
+// Examples of routes. As in a score, bars and pages are counted from 1 here.
+import pageturns { InvalidPassage, Passage, Settings, Unit, UnitTooLarge, paginate, paginate_route }
+
+// A page holds four bars.
+const sheet = Settings { page_width: 10, page_height: 40, turn_time: 2s }
+
+fn bars(count: Size, pause: Duration) -> List<Unit> {
+  List.filled(count, Unit { width: 10, height: 10, pause })
+}
+
+fn play(first: Int, last: Int, pause: Duration = 0s) -> Passage {
+  Passage { start: first - 1, end: last, pause }
+}
+
+// Writes each page's bars, with _ for a blank page, ( ) around a preview, | between facing pages,
+// / for a turn, and ! and the missing time for a hurried one.
+fn sketch(units: [Unit], settings: Settings, route: [Passage]) -> Text {
+  layout = paginate_route(units, settings, route)
+  var text = ""
+  for page in layout.pages {
+    text.add(if page.is_blank() { "_" } else { "{page.units.start + 1}-{page.units.end}" })
+    if not page.preview.is_empty() { text.add("({page.preview.start + 1}-{page.preview.end})") }
+    text.add(match page.after {
+      :facing => " | "
+      :turn => " / "
+      :hurried_turn(missing) => " !{missing} "
+      :end => ""
+    })
+  }
+
+  text
+}
+
+test "a hurried turn counts each time that it's made" {
+  var units = bars(7, 0s)
+  (units[2].pause, units[3].pause) = (1.5s, 1s)
+  expect sketch(units, sheet, []) == "1-3(4-4) !500ms 4-7"
+  expect sketch(units, sheet, [play(1, 4, 3s), play(3, 7)]) == "1-4 !1s 5-7"
+}
+
+test "a turn that the route never makes is plain, and has no preview" {
+  expect sketch(bars(7, 0s), sheet, [play(1, 4), play(1, 2, 3s), play(5, 7)]) == "1-4 / 5-7"
+  expect sketch(bars(7, 0s), sheet, [play(1, 3)]) == "1-4 / 5-7"
+  expect sketch(bars(7, 0s), sheet, [play(4, 7)]) == "1-3 / 4-7"
+}
+
+test "passages that follow each other are read as one" {
+  units = bars(7, 0s)
+  route = [play(1, 3, 5s), play(4, 7)]
+  expect sketch(units, sheet, route) == "1-3(4-4) !2s 4-7"
+  expect paginate_route(units, sheet, route).pages == paginate(units, sheet)
+}
+
+test "the first passage that has no units or goes past the material is refused" {
+  bad = each(play(5, 9), play(5, 4), play(5, 2), play(9, 9), play(9, 8))
+  expect paginate_route(bars(8, 0s), sheet, [play(1, 4), bad, play(3, 2)]) fails InvalidPassage {
+    index: 1,
+  }
+
+  expect paginate_route([], sheet, [play(1, 1)]) fails InvalidPassage { index: 0 }
+  expect "{InvalidPassage { index: 1 }}"
+    == "the passage at index 1 has no units, or goes past the material"
+}
+
+test "a unit that's too large is reported ahead of a bad passage" {
+  var units = bars(8, 0s)
+  units[6].height = 50
+  expect paginate_route(units, sheet, [play(1, 4), play(5, 9), play(3, 2)]) fails UnitTooLarge {
+    index: 6,
+  }
+}
