@@ -91,7 +91,21 @@ pub data Page {
 // A blank page has no units of its own, but it may have a preview.
 pub fn Page.is_blank(self) -> Bool { @units.is_empty() }
 
-pub data Layout { pages: List<Page> }
+// What a jump asks of the reader. It's `in_view` if it lands on the same page or the facing one.
+// Any other is one turn, and a hurried one holds the time that its pause is short by.
+pub type JumpKind = in_view | turn | hurried_turn(Duration)
+
+pub data Jump {
+  // The position in the route of the passage that the jump follows.
+  passage: Size,
+  // The pages that it leaves and lands on, by their positions in the layout.
+  from_page: Size,
+  to_page: Size,
+  kind: JumpKind,
+}
+
+// The jumps are in the route's order.
+pub data Layout { pages: List<Page>, jumps: List<Jump> }
 
 // The position of the first unit that's wider or taller than a page.
 pub data UnitTooLarge { index: Size }
@@ -285,7 +299,8 @@ pub fn paginate_route(units: [Unit], settings: Settings, route: [Passage]) -> La
   proof best_keeps_pages_full(units, settings, route, pages.map(page => page.units))
   proof pages_are_in_order(pages, units.size)
   proof previews_come_last(units, settings, pages)
-  Layout { pages }
+  jumps = find_jumps(settings, route, pages)
+  Layout { pages, jumps }
 }
 
 fn Unit.fits_page(self, settings: Settings) -> Bool {
@@ -301,6 +316,15 @@ fn View.first_side(self) -> Side {
 
 fn View.side_after(self, side: Side) -> Side {
   if self is :single or side is :left { :right } else { :left }
+}
+
+// An opening is the page or pages that are in view together. Both are numbered from 0.
+fn View.opening_of(self, page: Size) -> Size {
+  match self {
+    :single => page
+    :spreads => page / 2
+    :booklet => (page + 1) / 2
+  }
 }
 
 fn set_page(

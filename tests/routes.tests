@@ -1,8 +1,12 @@
 // Examples of routes. As in a score, bars and pages are counted from 1 here.
-import pageturns { InvalidPassage, Passage, Settings, Unit, UnitTooLarge, paginate, paginate_route }
+import pageturns {
+  InvalidPassage, Jump, Passage, Settings, Unit, UnitTooLarge, paginate, paginate_route,
+}
 
 // A page holds four bars.
 const sheet = Settings { page_width: 10, page_height: 40, turn_time: 2s }
+const spreads = Settings { ..sheet, view: :spreads }
+const booklet = Settings { ..sheet, view: :booklet }
 
 fn bars(count: Size, pause: Duration) -> List<Unit> {
   List.filled(count, Unit { width: 10, height: 10, pause })
@@ -13,7 +17,7 @@ fn play(first: Int, last: Int, pause: Duration = 0s) -> Passage {
 }
 
 // Writes each page's bars, with _ for a blank page, ( ) around a preview, | between facing pages,
-// / for a turn, and ! and the missing time for a hurried one.
+// / for a turn, and ! and the missing time for a hurried one. Then it writes each jump.
 fn sketch(units: [Unit], settings: Settings, route: [Passage]) -> Text {
   layout = paginate_route(units, settings, route)
   var text = ""
@@ -28,6 +32,10 @@ fn sketch(units: [Unit], settings: Settings, route: [Passage]) -> Text {
     })
   }
 
+  for jump in layout.jumps {
+    text.add(", {jump.from_page + 1} to {jump.to_page + 1} {jump.kind}")
+  }
+
   text
 }
 
@@ -35,11 +43,12 @@ test "a hurried turn counts each time that it's made" {
   var units = bars(7, 0s)
   (units[2].pause, units[3].pause) = (1.5s, 1s)
   expect sketch(units, sheet, []) == "1-3(4-4) !500ms 4-7"
-  expect sketch(units, sheet, [play(1, 4, 3s), play(3, 7)]) == "1-4 !1s 5-7"
+  expect sketch(units, sheet, [play(1, 4, 3s), play(3, 7)]) == "1-4 !1s 5-7, 1 to 1 in_view"
 }
 
 test "a turn that the route never makes is plain, and has no preview" {
-  expect sketch(bars(7, 0s), sheet, [play(1, 4), play(1, 2, 3s), play(5, 7)]) == "1-4 / 5-7"
+  expect sketch(bars(7, 0s), sheet, [play(1, 4), play(1, 2, 3s), play(5, 7)])
+    == "1-4 / 5-7, 1 to 1 in_view, 1 to 2 turn"
   expect sketch(bars(7, 0s), sheet, [play(1, 3)]) == "1-4 / 5-7"
   expect sketch(bars(7, 0s), sheet, [play(4, 7)]) == "1-3 / 4-7"
 }
@@ -49,6 +58,27 @@ test "passages that follow each other are read as one" {
   route = [play(1, 3, 5s), play(4, 7)]
   expect sketch(units, sheet, route) == "1-3(4-4) !2s 4-7"
   expect paginate_route(units, sheet, route).pages == paginate(units, sheet)
+}
+
+test "a jump to the facing page is in view" {
+  expect sketch(bars(8, 3s), spreads, [play(1, 6), play(4, 8)]) == "1-4 | 5-8, 2 to 1 in_view"
+}
+
+test "a jump over several pages is one turn, and is hurried only if its pause is too short" {
+  (pause, kind) =
+    each((0.5s, "hurried_turn(1.5s)"), (2s - 1us, "hurried_turn(0.001ms)"), (2s, "turn"))
+  expect sketch(bars(12, 3s), sheet, [play(1, 12, pause), play(1, 4)])
+    == "1-4 / 5-8 / 9-12, 3 to 1 {kind}"
+}
+
+test "a preview doesn't put a unit in view" {
+  expect sketch(bars(7, 0s), sheet, [play(1, 7, 2s), play(1, 1, 2s), play(4, 4)])
+    == "1-3(4-4) !2s 4-7, 2 to 1 turn, 1 to 2 turn"
+}
+
+test "a jump names the passage that it follows, and may land on the unit that it left" {
+  expect paginate_route(bars(4, 0s), sheet, [play(1, 2), play(3, 4), play(4, 4)]).jumps
+    == [Jump { passage: 1, from_page: 0, to_page: 0, kind: :in_view }]
 }
 
 test "the first passage that has no units or goes past the material is refused" {
