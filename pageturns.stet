@@ -214,11 +214,7 @@ pub fn paginate_route(units: [Unit], settings: Settings, route: [Passage]) -> La
   claim if succeeds {
     every rival: List<Span> {
       if is_rival(units, settings, rival) {
-        result.pages.sum(page => if page.after is :hurried_turn(_) {
-          times_read(route, page.units.end)
-        } else {
-          0
-        }) <= hurried_turns(units, settings, route, rival)
+        result.hurried_turns(route) <= hurried_turns(units, settings, route, rival)
       }
     }
   }
@@ -253,46 +249,9 @@ pub fn paginate_route(units: [Unit], settings: Settings, route: [Passage]) -> La
   }
 
   reads = count_reads(units, route)
-  plans = plan_pages(units, settings, reads)
-  proof plan_beats_all(units, settings, route, reads, plans)
-  var pages = List<Page>(), start: Size = 0, side = settings.view.first_side()
-  while start < units.size {
-    decreases (units.size - start, if side is :right { 1 } else { 0 })
-
-    // The pages so far hold the units before `start`, and the rest of the plan is still the best.
-    invariant start <= units.size and covers(pages.map(page => page.units), 0, start)
-    invariant pages.sum(page => if page.after is :hurried_turn(_) {
-      times_read(route, page.units.end)
-    } else {
-      0
-    }) + plans[start].on(side).cost.hurried_turns
-      == plans[0].on(settings.view.first_side()).cost.hurried_turns
-    invariant faults(units, settings, route, pages.map(page => page.units))
-        .plus(plans[start].on(side).cost.faults())
-      == plans[0].on(settings.view.first_side()).cost.faults()
-    invariant (side is :right) == is_turned(settings.view, pages.size)
-    invariant every number, page in pages {
-      is_allowed_page(
-        units,
-        settings,
-        is_turned(settings.view, number),
-        page.units.start,
-        page.units.end,
-      )
-        and page.is_well_set(units, settings)
-        and page.is_flagged_truly(
-          units,
-          settings,
-          is_turned(settings.view, number),
-          times_read(route, page.units.end),
-        )
-        and page.has_right_preview(units, settings)
-    }
-
-    end = plans[start].on(side).end
-    prove is_best(units, settings, reads, plans, side, start, plans[start].on(side))
-    pages.push(set_page(units, settings, side, start, end, reads[end]))
-    start = end
+  var pages = List<Page>(), side = settings.view.first_side()
+  for span in choose_pages(units, settings, route, reads) {
+    pages.push(set_page(units, settings, side, span.start, span.end, reads[span.end]))
     side = settings.view.side_after(side)
   }
 

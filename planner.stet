@@ -1,6 +1,10 @@
-// Chooses where each page ends. The best way to lay out the rest of the material depends only on
-// which side its first page is on. So the planner works backward from the end, and keeps the best
-// plan from each unit for each side.
+// Chooses where each page ends. A jump that needs a turn is charged to the first turn after its
+// earlier unit. Then the best way to lay out the rest of the material, from the start of an
+// opening, doesn't depend on what came before. So the planner works backward from the end, and
+// keeps the best plan from each unit for each side.
+//
+// A right-hand page also pays for the jumps that reach past it from the page that it faces. So its
+// plan is made again when a left-hand page would bring in more of those.
 
 part of pageturns
 
@@ -13,6 +17,7 @@ data Cost {
   blanks: Int = 0,
   underfull_pages: Int = 0,
   missing_previews: Int = 0,
+  jump_turns: i128 = 0,
   pages: Int = 0,
   // The sum of the squares of the pages' spare areas, which is least when they share it evenly.
   looseness: Sum = Sum {},
@@ -31,6 +36,7 @@ fn Cost.is_below(self, other: Cost) -> Bool {
     return @missing_previews < other.missing_previews
   }
 
+  if @jump_turns != other.jump_turns { return @jump_turns < other.jump_turns }
   if @pages != other.pages { return @pages < other.pages }
   if @looseness != other.looseness { return @looseness.is_below(other.looseness) }
   @haste < other.haste
@@ -60,10 +66,11 @@ fn Sum.plus_square_of(self, side: u64) -> Sum {
 
 fn Sum.is_below(self, other: Sum) -> Bool { (@high, @low) < (other.high, other.low) }
 
-// The best layout from some unit on: where its first page ends, and what all of its pages cost.
-data Plan { end: Size, cost: Cost }
+// The best layout from some unit on: where its first two pages end, and what all of its pages cost.
+data Plan { end: Size, next_end: Size, cost: Cost }
 
-data Plans { left: Plan, right: Plan }
+// The right-hand plan is stale if it may not be the best now that more jumps are charged to it.
+data Plans { left: Plan, right: Plan, is_stale: Bool = false }
 
 fn Plans.on(self, side: Side) -> Plan {
   if side is :left { @left } else { @right }
@@ -72,40 +79,75 @@ fn Plans.on(self, side: Side) -> Plan {
 // A page that the planner is trying.
 data Trial { start: Size, end: Size, spare_area: u64, is_underfull: Bool, has_room_for_more: Bool }
 
-// Returns the plans from each unit, and empty ones for the end of the material.
-fn plan_pages(units: [Unit], settings: Settings, reads: [Size]) -> List<Plans> {
-  proved require units.all(unit => unit.fits_page(settings))
-  claim are_best(units, settings, reads, result, 0)
+// Returns the units of each page of the best layout.
+fn choose_pages(units: [Unit], settings: Settings, route: [Passage], reads: [Size]) -> List<Span> {
+  plans = plan_pages(units, settings, route, reads)
+  var pages = List<Span>(), start: Size = 0, side = settings.view.first_side()
+  var end = plans[0].on(side).end
+  while start < units.size {
+    pages.push(Span { start, end })
 
-  done = Plan { end: units.size, cost: Cost {} }
+    // A right-hand plan may have been made again since, for a left-hand page that isn't this one.
+    next_side = settings.view.side_after(side)
+    next_end = if side is :left { plans[start].left.next_end } else { plans[end].on(next_side).end }
+    (start, end, side) = (end, next_end, next_side)
+  }
+
+  pages
+}
+
+// Returns the plans from each unit, and empty ones for the end of the material.
+fn plan_pages(units: [Unit], settings: Settings, route: [Passage], reads: [Size]) -> List<Plans> {
+  leaps = leaps_from_each_unit(units, settings, route)
+  var traffic = reads.map(count => Traffic { reads: count })
+  done = Plan { end: units.size, next_end: units.size, cost: Cost {} }
   var plans = List.filled(units.size + 1, Plans { left: done, right: done })
   for start in reverse 0..units.size {
-    invariant are_best(units, settings, reads, plans, start) and are_short(plans)
-
-    spec before = plans
-    var trials = allowed_pages(units, settings, start)
-    plans[start].left = best_plan(units, settings, reads, :left, trials, plans)
-    prove is_best(units, settings, reads, before, :left, start, plans[start].left)
-    spec halfway = plans
-
-    // A blank on the left would do nothing that one on the right can't. This one leads to the plan
-    // that was just made.
-    if settings.allows_blanks and settings.view is not :single {
-      trials.push(Trial {
-        start,
-        end: start,
-        spare_area: settings.page_area(),
-        is_underfull: false,
-        has_room_for_more: true,
-      })
+    for leap in leaps[start] {
+      for end in start + 1..leap.last + 1 {
+        traffic[end].jumps = traffic[end].jumps.plus(leap.cost)
+        plans[end].is_stale = true
+      }
     }
 
-    plans[start].right = best_plan(units, settings, reads, :right, trials, plans)
-    prove is_best(units, settings, reads, halfway, :right, start, plans[start].right)
-    proof one_more_is_best(units, settings, reads, before, halfway, plans, start)
+    trials = allowed_pages(units, settings, start)
+    if settings.view is not :single {
+      for trial in trials {
+        if not plans[trial.end].is_stale { continue }
+        facing = allowed_pages(units, settings, trial.end)
+        plans[trial.end].right = best_right_plan(units, settings, traffic, trial.end, facing, plans)
+        plans[trial.end].is_stale = false
+      }
+
+      plans[start].left = best_plan(units, settings, traffic, :left, trials, plans)
+    }
+
+    plans[start].right = best_right_plan(units, settings, traffic, start, trials, plans)
   }
 
   plans
+}
+
+// A blank on the left would do nothing that one on the right can't, so only this side tries one.
+fn best_right_plan(
+  units: [Unit],
+  settings: Settings,
+  traffic: [Traffic],
+  start: Size,
+  take trials: List<Trial>,
+  plans: [Plans],
+) -> Plan {
+  if settings.allows_blanks and settings.view is not :single {
+    trials.push(Trial {
+      start,
+      end: start,
+      spare_area: settings.page_area(),
+      is_underfull: false,
+      has_room_for_more: true,
+    })
+  }
+
+  best_plan(units, settings, traffic, :right, trials, plans)
 }
 
 // Returns each page from `start` that the settings permit, from the shortest to the longest.
@@ -149,7 +191,7 @@ fn Settings.page_area(self) -> u64 { u64(@page_width) * u64(@page_height) }
 fn best_plan(
   units: [Unit],
   settings: Settings,
-  reads: [Size],
+  traffic: [Traffic],
   side: Side,
   trials: [Trial],
   plans: [Plans],
@@ -158,14 +200,14 @@ fn best_plan(
   claim trials.any(
     trial => trial.end == result.end
       and result.cost.faults()
-        == faults_from(units, settings, reads, plans, side, trial.start, trial.end)
+        == faults_from(units, settings, traffic, plans, side, trial.start, trial.end)
   )
   claim result.cost.has_pages_at_most(
     plans[result.end].on(settings.view.side_after(side)).cost.pages + 1
   )
   claim every trial in trials {
     result.cost.faults()
-      .is_no_worse_than(faults_from(units, settings, reads, plans, side, trial.start, trial.end))
+      .is_no_worse_than(faults_from(units, settings, traffic, plans, side, trial.start, trial.end))
   }
 
   next_side = settings.view.side_after(side)
@@ -176,20 +218,20 @@ fn best_plan(
       trials.any(
         each => each.end == found.end
           and found.cost.faults()
-            == faults_from(units, settings, reads, plans, side, each.start, each.end)
+            == faults_from(units, settings, traffic, plans, side, each.start, each.end)
       )
         and found.cost.has_pages_at_most(plans[found.end].on(next_side).cost.pages + 1)
         and every tried in trials[..at] {
           found.cost.faults().is_no_worse_than(
-            faults_from(units, settings, reads, plans, side, tried.start, tried.end)
+            faults_from(units, settings, traffic, plans, side, tried.start, tried.end)
           )
         }
     }
 
-    cost =
-      cost_with(units, settings, side, trial, reads[trial.end], plans[trial.end].on(next_side).cost)
+    rest = plans[trial.end].on(next_side)
+    cost = cost_with(units, settings, side, trial, traffic[trial.end], rest.cost)
     if best is some(plan) and plan.cost.is_below(cost) { continue }
-    best = Plan { end: trial.end, cost }
+    best = Plan { end: trial.end, next_end: rest.end, cost }
   }
 
   best else panic("every unit fits on a page")
@@ -201,12 +243,13 @@ fn cost_with(
   settings: Settings,
   side: Side,
   trial: Trial,
-  reads: Size,
+  traffic: Traffic,
   rest: Cost,
 ) -> Cost {
   proved require trial.is_measured(units, settings) and rest.has_pages_at_most(1 << 60)
   claim result.faults()
-    == page_faults(units, settings, side is :right, reads, trial.start, trial.end)
+    == page_faults(units, settings, side is :right, traffic.reads, trial.start, trial.end)
+      .plus(if side is :right { traffic.jumps.faults() } else { Faults {} })
       .plus(rest.faults())
   claim result.has_pages_at_most(rest.pages + 1)
 
@@ -220,11 +263,18 @@ fn cost_with(
     cost.looseness = rest.looseness.plus_square_of(trial.spare_area)
   }
 
+  if side is :right and traffic.jumps.turns > 0 {
+    cost.jump_turns += traffic.jumps.turns
+    cost.hurried_turns += traffic.jumps.hurried_turns
+    cost.missing_time = cost.missing_time.plus(traffic.jumps.missing_time)
+  }
+
+  reads = traffic.reads
   match break_at(units, settings, side, trial.end, reads) {
     :turn => if trial.end > 0 and reads > 0 { cost.haste -= units[trial.end - 1].pause.micros() }
     :hurried_turn(missing) => {
       cost.hurried_turns += reads
-      cost.missing_time = rest.missing_time.plus(i128(reads) * missing.micros())
+      cost.missing_time = cost.missing_time.plus(i128(reads) * missing.micros())
       if settings.max_preview > 0 and not trial.has_room_for_more { cost.missing_previews += 1 }
     }
     :facing | :end => {}

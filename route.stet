@@ -21,6 +21,42 @@ fn count_reads(units: [Unit], route: [Passage]) -> List<Size> {
   reads
 }
 
+// What some jumps cost if they all need a turn. The time is in microseconds.
+data JumpCost { turns: Int = 0, hurried_turns: Int = 0, missing_time: i128 = 0 }
+
+fn JumpCost.plus(self, other: JumpCost) -> JumpCost {
+  JumpCost {
+    turns: @turns + other.turns,
+    hurried_turns: @hurried_turns + other.hurried_turns,
+    missing_time: @missing_time + other.missing_time,
+  }
+}
+
+// What goes through the break before some unit: the times that the route reads on, and the jumps
+// that would be charged to a turn there.
+data Traffic { reads: Size, jumps: JumpCost = JumpCost {} }
+
+// A jump as the planner sees it, from its earlier unit to its `last`, whichever way it's made.
+data Leap { last: Size, cost: JumpCost }
+
+fn leaps_from_each_unit(units: [Unit], settings: Settings, route: [Passage]) -> List<List<Leap>> {
+  var leaps = List.filled(units.size, List<Leap>())
+  for at, passage in route {
+    if not jumps_after(route, at) { continue }
+    (from, to) = (passage.end - 1, route[at + 1].start)
+    cost = if passage.pause < settings.turn_time {
+      missing_time = (settings.turn_time - passage.pause).micros()
+      JumpCost { turns: 1, hurried_turns: 1, missing_time }
+    } else {
+      JumpCost { turns: 1 }
+    }
+
+    leaps[min(from, to)].push(Leap { last: max(from, to), cost })
+  }
+
+  leaps
+}
+
 // Whether the route jumps after the passage at `at`.
 fn jumps_after(route: [Passage], at: Size) -> Bool {
   at < route.size - 1 and route[at + 1].start != route[at].end

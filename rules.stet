@@ -140,7 +140,35 @@ spec fn is_hurried(units: [Unit], settings: Settings, turned: Bool, reads: Int, 
   turned and reads > 0 and 0 < end < units.size and units[end - 1].pause < settings.turn_time
 }
 
+// Whether the route jumps from the passage at `at` to the next.
+spec fn is_jump(route: [Passage], at: Int) -> Bool {
+  0 <= at < route.size - 1 and route[at + 1].start != route[at].end
+}
+
+// Whether a page that has to be turned ends between two units, which may be in either order.
+spec fn are_parted(view: View, pages: [Span], from: Int, to: Int) -> Bool {
+  any number in 0..pages.size {
+    is_turned(view, number) and min(from, to) < pages[number].end <= max(from, to)
+  }
+}
+
+spec fn needs_turn(view: View, route: [Passage], pages: [Span], at: Int) -> Bool {
+  is_jump(route, at) and are_parted(view, pages, route[at].end - 1, route[at + 1].start)
+}
+
+// Every hurried turn that a performance makes, at the end of a page or in a jump.
 spec fn hurried_turns(units: [Unit], settings: Settings, route: [Passage], pages: [Span]) -> Int {
+  hurried_page_ends(units, settings, route, pages) + range_list(0, route.size).count(
+    at => needs_turn(settings.view, route, pages, at) and route[at].pause < settings.turn_time
+  )
+}
+
+spec fn hurried_page_ends(
+  units: [Unit],
+  settings: Settings,
+  route: [Passage],
+  pages: [Span],
+) -> Int {
   range_list(0, pages.size).sum(number => {
     end = pages[number].end
     reads = times_read(route, end)
@@ -152,6 +180,16 @@ spec fn hurried_turns(units: [Unit], settings: Settings, route: [Passage], pages
   })
 }
 
+// The same count, going by what the layout flags.
+spec fn Layout.hurried_turns(self, route: [Passage]) -> Int {
+  @jumps.count(jump => jump.kind is :hurried_turn(_))
+    + @pages.sum(page => if page.after is :hurried_turn(_) {
+      times_read(route, page.units.end)
+    } else {
+      0
+    })
+}
+
 // What's wrong with some pages. Times are in microseconds.
 spec data Faults {
   hurried_turns: Int = 0,
@@ -159,6 +197,7 @@ spec data Faults {
   blanks: Int = 0,
   underfull_pages: Int = 0,
   missing_previews: Int = 0,
+  jump_turns: Int = 0,
   pages: Int = 0,
   looseness: Int = 0,
   haste: Int = 0,
@@ -172,6 +211,7 @@ spec fn Faults.is_no_worse_than(self, other: Faults) -> Bool {
     @blanks,
     @underfull_pages,
     @missing_previews,
+    @jump_turns,
     @pages,
     @looseness,
     @haste,
@@ -182,6 +222,7 @@ spec fn Faults.is_no_worse_than(self, other: Faults) -> Bool {
       other.blanks,
       other.underfull_pages,
       other.missing_previews,
+      other.jump_turns,
       other.pages,
       other.looseness,
       other.haste,
@@ -195,6 +236,7 @@ spec fn Faults.plus(self, other: Faults) -> Faults {
     blanks: @blanks + other.blanks,
     underfull_pages: @underfull_pages + other.underfull_pages,
     missing_previews: @missing_previews + other.missing_previews,
+    jump_turns: @jump_turns + other.jump_turns,
     pages: @pages + other.pages,
     looseness: @looseness + other.looseness,
     haste: @haste + other.haste,
@@ -239,10 +281,15 @@ spec fn page_faults(
   }
 }
 
-spec fn faults(units: [Unit], settings: Settings, route: [Passage], pages: [Span]) -> Faults {
+spec fn faults_of_pages(
+  units: [Unit],
+  settings: Settings,
+  route: [Passage],
+  pages: [Span],
+) -> Faults {
   last = pages.last() else return Faults {}
   number = pages.size - 1
-  faults(units, settings, route, pages[..number]).plus(
+  faults_of_pages(units, settings, route, pages[..number]).plus(
     page_faults(
       units,
       settings,
@@ -252,6 +299,28 @@ spec fn faults(units: [Unit], settings: Settings, route: [Passage], pages: [Span
       last.end,
     )
   )
+}
+
+// The faults of a jump that needs a turn.
+spec fn jump_faults(settings: Settings, pause: Time) -> Faults {
+  if pause >= settings.turn_time { return Faults { jump_turns: 1 } }
+  missing_time = settings.turn_time.micros() - pause.micros()
+  Faults { hurried_turns: 1, missing_time, jump_turns: 1 }
+}
+
+// The faults of the jumps that follow the first `count` passages.
+spec fn faults_of_jumps(settings: Settings, route: [Passage], pages: [Span], count: Int) -> Faults {
+  decreases count
+
+  if count <= 0 { return Faults {} }
+  earlier = faults_of_jumps(settings, route, pages, count - 1)
+  if not needs_turn(settings.view, route, pages, count - 1) { return earlier }
+  earlier.plus(jump_faults(settings, route[count - 1].pause))
+}
+
+spec fn faults(units: [Unit], settings: Settings, route: [Passage], pages: [Span]) -> Faults {
+  faults_of_pages(units, settings, route, pages)
+    .plus(faults_of_jumps(settings, route, pages, route.size))
 }
 
 spec fn Page.is_flagged_truly(

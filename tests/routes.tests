@@ -60,6 +60,35 @@ test "passages that follow each other are read as one" {
   expect paginate_route(units, sheet, route).pages == paginate(units, sheet)
 }
 
+test "pages are arranged so that a repeat needs no turn, even if there's time for one" {
+  expect sketch(bars(8, 3s), sheet, []) == "1-4 / 5-8"
+  expect sketch(bars(8, 3s), sheet, [play(1, 6, each(0s, 3s)), play(4, 8)])
+    == "1-3 / 4-7 / 8-8, 2 to 2 in_view"
+}
+
+test "a booklet starts with a blank page if that puts a whole repeat in view" {
+  expect sketch(bars(8, 3s), booklet, [play(1, 8), play(1, 8)]) == "_ / 1-4 | 5-8, 3 to 2 in_view"
+}
+
+test "a blank page is worth a hurried jump, but not one that has time for its turn" {
+  expect sketch(bars(12, 3s), spreads, [play(1, 12, 2s), play(5, 12)])
+    == "1-2 | 3-4 / 5-8 | 9-12, 4 to 3 in_view"
+
+  full = Settings { ..spreads, min_fullness: 100 }
+  expect sketch(bars(12, 3s), full, [play(1, 12, 1s), play(5, 12)])
+    == "1-4 | _ / 5-8 | 9-12, 4 to 3 in_view"
+  expect sketch(bars(12, 3s), full, [play(1, 12, 2s), play(5, 12)])
+    == "1-4 | 5-8 / 9-12, 3 to 2 turn"
+}
+
+test "a right-hand page takes in the end of a repeat that starts on the page that it faces" {
+  var units = bars(10, 0s)
+  (units[5].pause, units[6].pause) = (1.5s, 1s)
+  expect sketch(units, spreads, []) == "1-3 | 4-6(7-7) !500ms 7-10"
+  expect sketch(units, spreads, [play(1, 7), play(1, 1), play(7, 10)])
+    == "1-4 | 5-7(8-8) !1s 8-10, 2 to 1 in_view, 1 to 2 in_view"
+}
+
 test "a jump to the facing page is in view" {
   expect sketch(bars(8, 3s), spreads, [play(1, 6), play(4, 8)]) == "1-4 | 5-8, 2 to 1 in_view"
 }
