@@ -21,8 +21,8 @@ fn lay_out(name: Str, units: [Unit], settings: Settings) {
 }
 
 fn compare(name: Str, units: [Unit], settings: Settings) {
-  faults = plain.faults_of(units, settings, paginate(units, settings))
-  least = plain.least_faults(units, settings)
+  faults = plain.faults_of(units, settings, [], paginate(units, settings))
+  least = plain.least_faults(units, settings, [])
   if faults != least {
     panic("the {name} have the faults {faults}, but could have {least}")
   }

@@ -1,6 +1,9 @@
 // Compares the package with a search through every layout. The search is written from the rules in
 // NOTES.md, and calls nothing of the package's.
-import pageturns { Break, Page, Settings, Span, Unit, UnitTooLarge, View, paginate }
+import pageturns {
+  Break, InvalidPassage, Jump, JumpKind, Layout, Page, Passage, Settings, Span, Unit, UnitTooLarge,
+  View, paginate, paginate_route,
+}
 import random
 import ./plain
 
@@ -9,16 +12,30 @@ test "small pieces keep every rule, and no layout is better" (seed: u64) {
   for _ in 0..20 {
     settings = random_settings(edit rng)
     units = List.filled_by(rng.below(10), _ => random_unit(edit rng, settings))
-    pages = paginate(units, settings)
-    expect_rules(units, settings, pages)
-
-    layouts = all_layouts(units, settings, [])
-    expect layouts.map(spans => faults(units, settings, spans)).min()
-      == faults(units, settings, pages.map(page => page.units))
-
-    // This holds the plain planner to the search as well.
-    expect plain.least_faults(units, settings) == plain.faults_of(units, settings, pages)
+    expect_best(units, settings, [], Layout { pages: paginate(units, settings), jumps: [] })
   }
+}
+
+test "small pieces with routes keep every rule, and no layout is better" (seed: u64) {
+  var rng = random.new(seed)
+  for _ in 0..20 {
+    settings = random_settings(edit rng)
+    units = List.filled_by(1 + rng.below(9), _ => random_unit(edit rng, settings))
+    route = random_route(edit rng, units.size)
+    expect_best(units, settings, route, paginate_route(units, settings, route))
+  }
+}
+
+fn expect_best(units: [Unit], settings: Settings, route: [Passage], layout: Layout) {
+  expect_rules(units, settings, route, layout)
+
+  layouts = all_layouts(units, settings, [])
+  expect layouts.map(spans => faults(units, settings, route, spans)).min()
+    == faults(units, settings, route, layout.pages.map(page => page.units))
+
+  // This holds the plain planner to the search as well.
+  expect plain.least_faults(units, settings, route)
+    == plain.faults_of(units, settings, route, layout.pages)
 }
 
 test "no page is blank or under the minimum, if full pages leave time for every turn" (seed: u64) {
@@ -37,7 +54,7 @@ test "no page is blank or under the minimum, if full pages leave time for every 
 
 fn is_full_and_unhurried(units: [Unit], settings: Settings, pages: [Span]) -> Bool {
   for number, page in pages {
-    after = expected_break(units, settings, number, page.end)
+    after = expected_break(units, settings, [], number, page.end)
     if after is :hurried_turn(_) or page.start == page.end { return false }
     if after is not :end and not is_full(units[page.start..page.end], settings) { return false }
   }
@@ -49,11 +66,13 @@ fn is_full_and_unhurried(units: [Unit], settings: Settings, pages: [Span]) -> Bo
 test "any material is refused for an oversized unit, or else laid out" (
   units: List<Unit>,
   settings: Settings,
+  route: List<Passage>,
 ) {
   oversized =
     units.find_where(unit => unit.width > settings.page_width or unit.height > settings.page_height)
   if oversized is some(first) {
     expect paginate(units, settings) fails UnitTooLarge { index: first }
+    expect paginate_route(units, settings, route) fails UnitTooLarge { index: first }
   }
 
   few = units.first_items(10)
@@ -63,7 +82,18 @@ test "any material is refused for an oversized unit, or else laid out" (
     page_height: max(settings.page_height, few.map(unit => unit.height).max() else 0),
   }
 
-  expect_rules(few, roomy, paginate(few, roomy))
+  expect_rules(few, roomy, [], Layout { pages: paginate(few, roomy), jumps: [] })
+
+  if route.find_where(passage => not is_within(passage, few)) is some(first) {
+    expect paginate_route(few, roomy, route) fails InvalidPassage { index: first }
+  }
+
+  sound = route.filter(passage => is_within(passage, few))
+  expect_rules(few, roomy, sound, paginate_route(few, roomy, sound))
+}
+
+fn is_within(passage: Passage, units: [Unit]) -> Bool {
+  passage.start < passage.end and passage.end <= units.size
 }
 
 fn random_settings(edit rng: random.Rng) -> Settings {
@@ -87,7 +117,24 @@ fn random_unit(edit rng: random.Rng, settings: Settings) -> Unit {
   }
 }
 
-fn expect_rules(units: [Unit], settings: Settings, pages: [Page]) {
+fn random_route(edit rng: random.Rng, size: Int) -> List<Passage> {
+  var route = List<Passage>()
+  for _ in 0..=rng.below(7) {
+    reached = route.last()?.end else 0
+    start = if reached < size and rng.below(4) == 0 { reached } else { rng.below(size) }
+    route.push(Passage {
+      start,
+      end: start + 1 + rng.below(size - start),
+      pause: rng.below(4) * 1s,
+    })
+  }
+
+  route
+}
+
+fn expect_rules(units: [Unit], settings: Settings, route: [Passage], layout: Layout) {
+  pages = layout.pages
+  expect layout.jumps == expected_jumps(settings, route, pages.map(page => page.units))
   expect pages.flat_map(page => indexes(page.units)) == List.filled_by(units.size, index => index)
 
   for number, page in pages {
@@ -104,7 +151,7 @@ fn expect_rules(units: [Unit], settings: Settings, pages: [Page]) {
     }
 
     expect is_allowed(units, settings, page.units)
-    expect page.after == expected_break(units, settings, number, page.units.end)
+    expect page.after == expected_break(units, settings, route, number, page.units.end)
     expect (page.after is :end) == (number == pages.size - 1)
     expect page.preview == expected_preview(units, settings, page)
   }
@@ -161,11 +208,48 @@ fn opening(view: View, number: Int) -> Int {
   }
 }
 
-fn expected_break(units: [Unit], settings: Settings, number: Int, end: Int) -> Break {
+// How many times the unit at `end` is performed just after the one before it.
+fn times_made(route: [Passage], end: Int) -> Int {
+  if route.is_empty() { return 1 }
+  order = route.flat_map(passage => indexes(Span { start: passage.start, end: passage.end }))
+  List
+    .filled_by(order.size - 1, at => (order[at], order[at + 1]))
+    .count(step => step == (end - 1, end))
+}
+
+fn expected_jumps(settings: Settings, route: [Passage], pages: [Span]) -> List<Jump> {
+  var jumps = List<Jump>()
+  for at, passage in route {
+    next = route.get(at + 1) else break
+    if next.start == passage.end { continue }
+    (from_page, to_page) = (page_of(pages, passage.end - 1), page_of(pages, next.start))
+    var kind = JumpKind.turn
+    if passage.pause < settings.turn_time {
+      kind = :hurried_turn(settings.turn_time - passage.pause)
+    }
+
+    if opening(settings.view, from_page) == opening(settings.view, to_page) { kind = :in_view }
+    jumps.push(Jump { passage: at, from_page, to_page, kind })
+  }
+
+  jumps
+}
+
+fn page_of(pages: [Span], unit: Int) -> Int {
+  pages.find_where(page => page.start <= unit < page.end) else panic("every unit is on a page")
+}
+
+fn expected_break(
+  units: [Unit],
+  settings: Settings,
+  route: [Passage],
+  number: Int,
+  end: Int,
+) -> Break {
   if end == units.size { return :end }
   if opening(settings.view, number) == opening(settings.view, number + 1) { return :facing }
   last = units[..end].last() else return :turn
-  if last.pause >= settings.turn_time {
+  if last.pause >= settings.turn_time or times_made(route, end) == 0 {
     :turn
   } else {
     :hurried_turn(settings.turn_time - last.pause)
@@ -202,17 +286,20 @@ fn all_layouts(units: [Unit], settings: Settings, pages: List<Span>) -> List<Lis
 }
 
 // What's wrong with a layout, in the order that README.md gives. Times are in seconds.
-fn faults(units: [Unit], settings: Settings, pages: [Span]) -> List<Int> {
+fn faults(units: [Unit], settings: Settings, route: [Passage], pages: [Span]) -> List<Int> {
   var hurried = 0, missing_time = 0, unpreviewed = 0, looseness = 0, pauses = 0
   for number, page in pages {
-    match expected_break(units, settings, number, page.end) {
+    times = times_made(route, page.end)
+    match expected_break(units, settings, route, number, page.end) {
       :hurried_turn(missing) => {
-        hurried += 1
-        missing_time += missing.seconds()
+        hurried += times
+        missing_time += times * missing.seconds()
         has_room = fits(units[page.start..page.end + 1], settings)
         if settings.max_preview > 0 and not has_room { unpreviewed += 1 }
       }
-      :turn => if units[..page.end].last() is some(last) { pauses += last.pause.seconds() }
+      :turn => if units[..page.end].last() is some(last) and times > 0 {
+        pauses += last.pause.seconds()
+      }
       :facing => {}
       :end => continue
     }
@@ -221,11 +308,29 @@ fn faults(units: [Unit], settings: Settings, pages: [Span]) -> List<Int> {
     looseness += (settings.page_width * settings.page_height - used_area).pow(2)
   }
 
+  jumps = expected_jumps(settings, route, pages)
+  for jump in jumps {
+    :hurried_turn(missing) = jump.kind else continue
+    hurried += 1
+    missing_time += missing.seconds()
+  }
+
+  jump_turns = jumps.count(jump => jump.kind is not :in_view)
   blanks = pages.count(page => page.start == page.end)
   underfull = pages.count(
     page => page.start < page.end < units.size
       and not is_full(units[page.start..page.end], settings)
   )
 
-  [hurried, missing_time, blanks, underfull, unpreviewed, pages.size, looseness, -pauses]
+  [
+    hurried,
+    missing_time,
+    blanks,
+    underfull,
+    unpreviewed,
+    jump_turns,
+    pages.size,
+    looseness,
+    -pauses,
+  ]
 }

@@ -1,16 +1,16 @@
 // A plain planner, for pieces that are too long to search through. It's written from README.md, and
 // calls nothing of the package's. Unlike the package, it works forward, lets a page on either side
-// be blank, and uses numbers of any size.
+// be blank, charges a jump to the opening that it lands in, and uses numbers of any size.
 import big
-import pageturns { Page, Settings, Unit }
+import pageturns { Page, Passage, Settings, Unit }
 
 // What's wrong with some pages, in the order that README.md gives. Times are in microseconds.
 pub data Faults { amounts: List<big.Integer> }
 
-fn no_faults() -> Faults { Faults { amounts: List.filled(8, big.Integer.from_int(0)) } }
+fn no_faults() -> Faults { Faults { amounts: List.filled(9, big.Integer.from_int(0)) } }
 
 fn Faults.plus(self, other: Faults) -> Faults {
-  Faults { amounts: List.filled_by(8, at => @amounts[at].add(other.amounts[at])) }
+  Faults { amounts: List.filled_by(9, at => @amounts[at].add(other.amounts[at])) }
 }
 
 fn Faults.is_below(self, other: Faults) -> Bool {
@@ -22,10 +22,19 @@ fn Faults.is_below(self, other: Faults) -> Bool {
 }
 
 // The faults of the best layout that the settings permit. Every unit has to fit on a page.
-pub fn least_faults(units: [Unit], settings: Settings) -> Faults {
-  // The best ways to reach each unit, in an even and in an odd number of pages.
-  var reached = List.filled(units.size + 1, List<Faults?>.filled(2, none))
-  reached[0][0] = no_faults()
+pub fn least_faults(units: [Unit], settings: Settings, route: [Passage]) -> Faults {
+  performance = perform(units, route)
+
+  // Openings hold the same jumps if they start between the same two of the jumps' units. So an
+  // opening is said to start at the next such unit, which leaves fewer to try.
+  marks = performance.jumps.flat_map(jump => List<Int>() + [jump.from, jump.to])
+  next_mark =
+    List.filled_by(units.size + 1, at => marks.filter(mark => mark >= at).min() else units.size)
+
+  // The best ways to reach each unit, in an even and in an odd number of pages, by where the next
+  // page's opening starts.
+  var reached = List.filled(units.size + 1, List.filled(2, Map<Int, Faults?>()))
+  reached[0][0][0] = no_faults()
 
   for start in 0..units.size {
     heights = heights_from(units, settings, start)
@@ -40,16 +49,65 @@ pub fn least_faults(units: [Unit], settings: Settings) -> Faults {
 
       if not is_allowed { continue }
       for number in 0..2 {
-        earlier = reached[start][number] else continue
-        total = earlier.plus(page_faults(units, settings, number, start, end, heights))
-        keep_better(edit reached[end][1 - number], total)
+        own = page_faults(units, settings, performance, number, start, end, heights)
+        for opened, way in copy reached[start][number] {
+          earlier = way else continue
+          var total = earlier.plus(own), next_opened = opened
+          if not faces_next(settings, number) or end == units.size {
+            total = total.plus(jumps_into(settings, performance, opened, end))
+            next_opened = next_mark[end]
+          }
+
+          keep_better(edit reached[end][1 - number].get_or_insert(next_opened, none), total)
+        }
       }
     }
   }
 
-  var best = copy reached[units.size][0]
-  if reached[units.size][1] is some(odd) { keep_better(edit best, odd) }
+  var best: Faults? = none
+  for ways in reached[units.size] {
+    for _, way in ways {
+      if way is some(total) { keep_better(edit best, total) }
+    }
+  }
+
   best else panic("there's always a layout")
+}
+
+// How often each unit is performed just after the one before it, and every other step that's taken.
+data Performance { times_made: List<Int>, jumps: List<Step> }
+data Step { from: Int, to: Int, pause: Duration }
+
+fn perform(units: [Unit], route: [Passage]) -> Performance {
+  var times_made = List.filled(units.size + 1, if route.is_empty() { 1 } else { 0 })
+  var jumps = List<Step>(), last: Int? = none, pause = 0s
+  for passage in route {
+    for to in passage.start..passage.end {
+      if last is some(from) {
+        if to == from + 1 { times_made[to] += 1 } else { jumps.push(Step { from, to, pause }) }
+      }
+
+      last = to
+    }
+
+    pause = passage.pause
+  }
+
+  Performance { times_made, jumps }
+}
+
+// The faults of the jumps that land among these units from anywhere else.
+fn jumps_into(settings: Settings, performance: Performance, start: Int, end: Int) -> Faults {
+  var total = no_faults()
+  for jump in performance.jumps {
+    if not (start <= jump.to < end) or start <= jump.from < end { continue }
+    missing = max(settings.turn_time - jump.pause, 0s).micros()
+    total.amounts[0] = total.amounts[0].add(one_if(missing > 0))
+    total.amounts[1] = total.amounts[1].add(big.Integer.from_int(missing))
+    total.amounts[5] = total.amounts[5].add(one_if(true))
+  }
+
+  total
 }
 
 fn keep_better(edit best: Faults?, rival: Faults) {
@@ -57,29 +115,39 @@ fn keep_better(edit best: Faults?, rival: Faults) {
   best = rival
 }
 
-pub fn faults_of(units: [Unit], settings: Settings, pages: [Page]) -> Faults {
-  var total = no_faults()
+pub fn faults_of(units: [Unit], settings: Settings, route: [Passage], pages: [Page]) -> Faults {
+  performance = perform(units, route)
+  var total = no_faults(), opened = 0
   for number, page in pages {
     (start, end) = (page.units.start, page.units.end)
     heights = heights_from(units, settings, start)
-    total = total.plus(page_faults(units, settings, number, start, end, heights))
+    total = total.plus(page_faults(units, settings, performance, number, start, end, heights))
+    if not faces_next(settings, number) or end == units.size {
+      total = total.plus(jumps_into(settings, performance, opened, end))
+      opened = end
+    }
   }
 
   total
 }
 
 // Only whether the page's number is even or odd matters. The first page's is 0.
+fn faces_next(settings: Settings, number: Int) -> Bool {
+  settings.view == if number % 2 == 0 { :spreads } else { :booklet }
+}
+
 fn page_faults(
   units: [Unit],
   settings: Settings,
+  performance: Performance,
   number: Int,
   start: Int,
   end: Int,
   heights: [Int],
 ) -> Faults {
   has_room = end - start + 1 < heights.size
-  faces_next = settings.view == if number % 2 == 0 { :spreads } else { :booklet }
-  is_turned = 0 < end < units.size and not faces_next
+  turns = performance.times_made[end]
+  is_turned = 0 < end < units.size and not faces_next(settings, number) and turns > 0
   pause = if is_turned { units[end - 1].pause.micros() } else { 0 }
   is_hurried = is_turned and pause < settings.turn_time.micros()
 
@@ -88,11 +156,14 @@ fn page_faults(
 
   Faults {
     amounts: [
-      one_if(is_hurried),
-      big.Integer.from_int(if is_hurried { settings.turn_time.micros() - pause } else { 0 }),
+      big.Integer.from_int(if is_hurried { turns } else { 0 }),
+      big.Integer.from_i128(
+        if is_hurried { i128(turns) * (settings.turn_time.micros() - pause) } else { 0 }
+      ),
       one_if(start == end),
       one_if(start < end < units.size and not is_full(heights[end - start], settings)),
       one_if(is_hurried and settings.max_preview > 0 and not has_room),
+      one_if(false),
       one_if(true),
       big.Integer.from_i128(if end < units.size { spare } else { 0 }).pow(2),
       big.Integer.from_int(if is_hurried { 0 } else { -pause }),

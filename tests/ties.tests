@@ -59,5 +59,5 @@ test "no layout is better when lengths and times reach the ends of their ranges"
 
 fn expect_best(units: [Unit], settings: Settings) {
   pages = paginate(units, settings)
-  expect plain.faults_of(units, settings, pages) == plain.least_faults(units, settings)
+  expect plain.faults_of(units, settings, [], pages) == plain.least_faults(units, settings, [])
 }
