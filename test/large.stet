@@ -1,13 +1,15 @@
 // Lays out far more material than one performance has, and reports how long each kind takes.
 // The start of each kind is also laid out by itself, and compared with the plain planner's best.
-import pageturns { Settings, Unit, paginate }
+import pageturns { Layout, Passage, Settings, Unit, View, paginate_route }
 import random
 import /tests/plain
 
-fn lay_out(name: Str, units: [Unit], settings: Settings) {
+// Returns the time that it took.
+fn lay_out(name: Str, units: [Unit], settings: Settings, route: [Passage] = []) -> Duration {
   began = Clock.monotonic()
-  pages = paginate(units, settings)
-  Console.print("{units.size} {name}: {pages.size} pages in {Clock.monotonic() - began}")
+  Layout { pages, jumps } = paginate_route(units, settings, route)
+  taken = Clock.monotonic() - began
+  Console.print("{units.size} {name}: {pages.size} pages and {jumps.size} jumps in {taken}")
 
   var next = 0
   for page in pages {
@@ -18,14 +20,26 @@ fn lay_out(name: Str, units: [Unit], settings: Settings) {
   }
 
   if next != units.size { panic("the last {name} were lost") }
+  taken
 }
 
-fn compare(name: Str, units: [Unit], settings: Settings) {
-  faults = plain.faults_of(units, settings, [], paginate(units, settings))
-  least = plain.least_faults(units, settings, [])
+fn compare(name: Str, units: [Unit], settings: Settings, route: [Passage] = []) {
+  faults = plain.faults_of(units, settings, route, paginate_route(units, settings, route).pages)
+  least = plain.least_faults(units, settings, route)
   if faults != least {
     panic("the {name} have the faults {faults}, but could have {least}")
   }
+}
+
+// Goes back after every twenty units, usually for a repeat, and sometimes to the top.
+fn with_repeats(edit rng: random.Rng, size: Int) -> List<Passage> {
+  var route = List<Passage>(), start = 0
+  for end in 20..=size by 20 {
+    route.push(Passage { start, end, pause: rng.below(4) * 1s })
+    start = if rng.below(20) == 0 { 0 } else { max(end - 1 - rng.below(80), 0) }
+  }
+
+  route + [Passage { start, end: size }]
 }
 
 fn main() {
@@ -38,7 +52,7 @@ fn main() {
     pause: if rng.below(20) == 0 { 4s } else { 0s },
   })
 
-  lay_out("bars", bars, a4)
+  _ = lay_out("bars", bars, a4)
   compare("bars", bars[..5000], a4)
 
   words = List.filled_by(100_000, _ => Unit {
@@ -48,9 +62,19 @@ fn main() {
     ends_line: rng.below(100) == 0,
   })
 
-  lay_out("words", words, a4)
+  _ = lay_out("words", words, a4)
   compare("words", words[..2000], a4)
 
   // The slowest case is when everything fits on one line.
-  lay_out("specks", List.filled(1000, Unit { width: 1, height: 1 }), a4)
+  _ = lay_out("specks", List.filled(1000, Unit { width: 1, height: 1 }), a4)
+
+  _ = lay_out("repeated bars", bars, a4, with_repeats(edit rng, bars.size))
+
+  // A part of 2,000 bars with 100 jumps has to take under a second, in any view.
+  route = with_repeats(edit rng, 2000)
+  for view in View.all {
+    settings = Settings { ..a4, view }
+    if lay_out("bars, {view}", bars[..2000], settings, route) >= 1s { panic("a part was too slow") }
+    compare("repeated bars", bars[..2000], settings, route)
+  }
 }

@@ -1,5 +1,5 @@
 // Compares the tie-breaks with those of the plain planner, on pieces of a real length.
-import pageturns { Settings, Unit, View, paginate }
+import pageturns { Passage, Settings, Unit, View, paginate, paginate_route }
 import random
 import ./plain
 
@@ -30,7 +30,7 @@ test "no layout of a whole part is better" (seed: u64) {
     Unit { width, height, pause, ends_line: rng.below(50) == 0 }
   })
 
-  expect_best(bars, settings)
+  expect_best(bars, settings, random_route(edit rng, bars.size, [0s, 1s, 1.5s, 2s, 5s]))
 }
 
 test "no layout is better when lengths and times reach the ends of their ranges" (seed: u64) {
@@ -54,10 +54,28 @@ test "no layout is better when lengths and times reach the ends of their ranges"
     ends_line: rng.below(3) == 0,
   })
 
-  expect_best(units, settings)
+  expect_best(units, settings, random_route(edit rng, units.size, times))
 }
 
-fn expect_best(units: [Unit], settings: Settings) {
+// Its jumps go back or forward by a few units, a page or two, or most of the material.
+fn random_route(edit rng: random.Rng, size: Int, pauses: [Duration]) -> List<Passage> {
+  var route = List<Passage>(), start = 0
+  for _ in 0..=rng.below(20) {
+    end = min(start + 1 + rng.below(size / 3), size)
+    route.push(Passage { start, end, pause: pauses[rng.below(pauses.size)] })
+    reach = [2, 10, 60, size][rng.below(4)]
+    start = (end - reach + rng.below(reach * 3 / 2)).clamp(0, size - 1)
+  }
+
+  route
+}
+
+// Lays the units out to be read straight through, and then for the route.
+fn expect_best(units: [Unit], settings: Settings, route: [Passage]) {
   pages = paginate(units, settings)
   expect plain.faults_of(units, settings, [], pages) == plain.least_faults(units, settings, [])
+
+  layout = paginate_route(units, settings, route)
+  expect plain.faults_of(units, settings, route, layout.pages)
+    == plain.least_faults(units, settings, route)
 }
