@@ -4,7 +4,15 @@ pub module
 
 import u128
 
-part lines, planner, route, rules, proofs/evenness, proofs/lines, proofs/order, proofs/planner
+part lines
+part planner
+part route
+part rules
+part proofs/evenness
+part proofs/lines
+part proofs/order
+part proofs/planner
+part proofs/route
 
 // A distance, in a unit of the caller's choice, such as tenths of a millimeter.
 pub type Length = Int where 0 <= it <= 0xffff_ffff
@@ -181,6 +189,17 @@ pub fn paginate_route(units: [Unit], settings: Settings, route: [Passage]) -> La
     every page in result.pages { page.is_even(units, settings) }
   }
 
+  claim if succeeds {
+    result.jumps.map(jump => jump.passage)
+      == range_list(0, route.size).filter(at => is_jump(route, at))
+  }
+
+  claim if succeeds {
+    every jump in result.jumps {
+      jump.is_reported_truly(settings, route, result.pages.map(page => page.units))
+    }
+  }
+
   // A reader who goes through every line never skips a unit or repeats one.
   claim if succeeds {
     result.pages.flat_map(page => performed(page.lines)) == range_list(0, units.size)
@@ -249,16 +268,33 @@ pub fn paginate_route(units: [Unit], settings: Settings, route: [Passage]) -> La
   }
 
   reads = count_reads(units, route)
+  spans = choose_pages(units, settings, route, reads)
   var pages = List<Page>(), side = settings.view.first_side()
-  for span in choose_pages(units, settings, route, reads) {
+  for at, span in spans {
+    invariant pages.map(page => page.units) == spans[..at] and side == side_of(settings.view, at)
+    invariant every number, page in pages {
+      page.is_well_set(units, settings)
+        and page.is_flagged_truly(
+          units,
+          settings,
+          is_turned(settings.view, number),
+          times_read(route, page.units.end),
+        )
+        and page.has_right_preview(units, settings)
+        and page.is_even(units, settings)
+    }
+
     pages.push(set_page(units, settings, side, span.start, span.end, reads[span.end]))
     side = settings.view.side_after(side)
   }
 
-  proof best_keeps_pages_full(units, settings, route, pages.map(page => page.units))
+  prove pages.map(page => page.units) == spans
+  proof least_beats_all(units, settings, route, spans)
+  proof flags_count_hurried_ends(units, settings, route, pages, spans)
+  proof best_keeps_pages_full(units, settings, route, spans)
   proof pages_are_in_order(pages, units.size)
   proof previews_come_last(units, settings, pages)
-  jumps = find_jumps(settings, route, pages)
+  jumps = find_jumps(settings, route, spans)
   Layout { pages, jumps }
 }
 

@@ -81,11 +81,37 @@ data Trial { start: Size, end: Size, spare_area: u64, is_underfull: Bool, has_ro
 
 // Returns the units of each page of the best layout.
 fn choose_pages(units: [Unit], settings: Settings, route: [Passage], reads: [Size]) -> List<Span> {
+  proved require units.all(unit => unit.fits_page(settings)) and is_route(units, route)
+  proved require are_counted(units, route, reads)
+  claim is_layout(units, settings, result)
+  claim faults(units, settings, route, result)
+    == least_faults(units, settings, route, settings.view.first_side(), 0, 0)
+
   plans = plan_pages(units, settings, route, reads)
   var pages = List<Span>(), start: Size = 0, side = settings.view.first_side()
   var end = plans[0].on(side).end
+  proof no_pages_part_no_jumps(settings, route, pages, route.size)
   while start < units.size {
+    decreases (units.size - start, if side is :right { 1 } else { 0 })
+
+    // The pages so far hold the units before `start`, and the rest of the plan is still the best.
+    invariant start <= units.size and covers(pages, 0, start)
+    invariant side == side_of(settings.view, pages.size)
+    invariant every number, page in pages {
+      is_allowed_page(units, settings, is_turned(settings.view, number), page.start, page.end)
+    }
+
+    invariant faults(units, settings, route, pages).plus(
+      least_faults(units, settings, route, side, opening_start(settings.view, pages), start)
+    ) == least_faults(units, settings, route, settings.view.first_side(), 0, 0)
+    invariant start == units.size
+      or is_best_end(units, settings, route, side, opening_start(settings.view, pages), start, end)
+    invariant if side is :left {
+      opening_start(settings.view, pages) == start and end == plans[start].left.end
+    }
+
     pages.push(Span { start, end })
+    proof last_page_adds_its_faults(units, settings, route, pages)
 
     // A right-hand plan may have been made again since, for a left-hand page that isn't this one.
     next_side = settings.view.side_after(side)
@@ -98,34 +124,104 @@ fn choose_pages(units: [Unit], settings: Settings, route: [Passage], reads: [Siz
 
 // Returns the plans from each unit, and empty ones for the end of the material.
 fn plan_pages(units: [Unit], settings: Settings, route: [Passage], reads: [Size]) -> List<Plans> {
-  leaps = leaps_from_each_unit(units, settings, route)
+  proved require units.all(unit => unit.fits_page(settings)) and is_route(units, route)
+  proved require are_counted(units, route, reads)
+  claim are_openings_best(units, settings, route, result, 0)
+  claim units.size == 0 or is_least(units, settings, route, :right, 0, 0, result[0].right)
+
+  leaps = leaps_from_each_unit(units, route)
   var traffic = reads.map(count => Traffic { reads: count })
   done = Plan { end: units.size, next_end: units.size, cost: Cost {} }
   var plans = List.filled(units.size + 1, Plans { left: done, right: done })
   for start in reverse 0..units.size {
-    for leap in leaps[start] {
-      for end in start + 1..leap.last + 1 {
-        traffic[end].jumps = traffic[end].jumps.plus(leap.cost)
-        plans[end].is_stale = true
-      }
-    }
+    invariant is_traffic(units, settings, route, traffic, start) and are_short(plans)
+    invariant are_openings_best(units, settings, route, plans, start)
+    invariant are_facing_best(units, settings, route, plans, start, start)
+    invariant start == units.size
+      or is_least(units, settings, route, :right, start, start, plans[start].right)
+
+    spec before = plans
+    proof leaps_are_charged(units, settings, route, start)
+    charge_leaps(settings, start, leaps[start], edit traffic, edit plans)
+    prove is_traffic(units, settings, route, traffic, start)
+    proof fresh_plans_stay_best(units, settings, route, before, plans, start)
+    prove are_openings_best(units, settings, route, plans, start + 1)
 
     trials = allowed_pages(units, settings, start)
     if settings.view is not :single {
-      for trial in trials {
+      for at, trial in trials {
+        invariant are_openings_best(units, settings, route, plans, start + 1) and are_short(plans)
+        invariant are_facing_best(units, settings, route, plans, start, start + 1)
+        invariant every tried in trials[..at] { not plans[tried.end].is_stale }
+
         if not plans[trial.end].is_stale { continue }
         facing = allowed_pages(units, settings, trial.end)
-        plans[trial.end].right = best_right_plan(units, settings, traffic, trial.end, facing, plans)
+        plan = best_right_plan(units, settings, traffic, trial.end, facing, plans)
+        proof right_plan_is_least(units, settings, route, traffic, plans, start, trial.end, plan)
+        plans[trial.end].right = plan
         plans[trial.end].is_stale = false
       }
 
-      plans[start].left = best_plan(units, settings, traffic, :left, trials, plans)
+      left = best_plan(units, settings, traffic, :left, trials, plans)
+      proof left_plan_is_least(units, settings, route, traffic, plans, start, trials, left)
+      plans[start].left = left
     }
 
-    plans[start].right = best_right_plan(units, settings, traffic, start, trials, plans)
+    right = best_right_plan(units, settings, traffic, start, trials, plans)
+    proof right_plan_is_least(units, settings, route, traffic, plans, start, start, right)
+    plans[start].right = right
   }
 
   plans
+}
+
+// Charges the jumps whose earlier unit is `start` to each break that they cross.
+fn charge_leaps(
+  settings: Settings,
+  start: Size,
+  leaps: [Leap],
+  edit traffic: List<Traffic>,
+  edit plans: List<Plans>,
+) {
+  proved require plans.size == traffic.size and every leap in leaps { leap.last < plans.size }
+  proved require every each in traffic { each.jumps.turns <= 1 << 55 }
+  claim traffic.size == old traffic.size and plans.size == old plans.size
+  claim every end, each in traffic {
+    each.reads == (old traffic)[end].reads
+      and each.jumps.faults()
+        == (old traffic)[end].jumps.faults().plus(leap_faults(settings, start, leaps, end))
+  }
+
+  claim are_marked(old plans, plans, start, leaps)
+
+  for at, leap in leaps {
+    invariant traffic.size == old traffic.size and are_marked(old plans, plans, start, leaps[..at])
+    invariant every end, each in traffic {
+      each.reads == (old traffic)[end].reads
+        and each.jumps.faults()
+          == (old traffic)[end].jumps.faults().plus(leap_faults(settings, start, leaps[..at], end))
+    }
+
+    spec traffic_before = traffic
+    spec plans_before = plans
+    for end in start + 1..leap.last + 1 {
+      invariant traffic.size == traffic_before.size and plans.size == plans_before.size
+      invariant every index, each in traffic {
+        each.reads == traffic_before[index].reads
+          and each.jumps.faults() == traffic_before[index].jumps.faults()
+            .plus(if start < index < end { jump_faults(settings, leap.pause) } else { Faults {} })
+      }
+
+      invariant every index, each in plans {
+        each.left == plans_before[index].left
+          and each.right == plans_before[index].right
+          and each.is_stale == (plans_before[index].is_stale or start < index < end)
+      }
+
+      traffic[end].jumps = traffic[end].jumps.plus_jump(settings, leap.pause)
+      plans[end].is_stale = true
+    }
+  }
 }
 
 // A blank on the left would do nothing that one on the right can't, so only this side tries one.
@@ -137,6 +233,17 @@ fn best_right_plan(
   take trials: List<Trial>,
   plans: [Plans],
 ) -> Plan {
+  proved require start < units.size and units[start].fits_page(settings)
+  proved require are_short(plans) and plans.size == units.size + 1 and traffic.size == plans.size
+  proved require trials.size > 0 and are_allowed(units, settings, :left, start, trials)
+  proved require are_complete(units, settings, :left, start, trials)
+  proved require every trial in trials {
+    trial.start == start and trial.is_measured(units, settings)
+  }
+
+  claim is_best(units, settings, traffic, plans, :right, start, result)
+  claim result.cost.has_pages_at_most(2 * (plans.size - start))
+
   if settings.allows_blanks and settings.view is not :single {
     trials.push(Trial {
       start,
@@ -197,6 +304,7 @@ fn best_plan(
   plans: [Plans],
 ) -> Plan {
   proved require are_short(plans) and every trial in trials { trial.is_measured(units, settings) }
+  claim result.next_end == plans[result.end].on(settings.view.side_after(side)).end
   claim trials.any(
     trial => trial.end == result.end
       and result.cost.faults()
@@ -220,6 +328,7 @@ fn best_plan(
           and found.cost.faults()
             == faults_from(units, settings, traffic, plans, side, each.start, each.end)
       )
+        and found.next_end == plans[found.end].on(next_side).end
         and found.cost.has_pages_at_most(plans[found.end].on(next_side).cost.pages + 1)
         and every tried in trials[..at] {
           found.cost.faults().is_no_worse_than(

@@ -14,7 +14,21 @@ fn count_reads(units: [Unit], route: [Passage]) -> List<Size> {
   if route.is_empty() { return List.filled(units.size + 1, 1) }
   var reads = List<Size>.filled(units.size + 1, 0)
   for at, passage in route {
-    for end in passage.start + 1..passage.end { reads[end] += 1 }
+    invariant reads.size == units.size + 1
+    invariant every end, count in reads {
+      count == range_list(0, at).count(each => reads_on(route, each, end))
+    }
+
+    spec before = reads
+    for end in passage.start + 1..passage.end {
+      invariant reads.size == before.size
+      invariant every each, count in reads {
+        count == before[each] + if passage.start < each < end { 1 } else { 0 }
+      }
+
+      reads[end] += 1
+    }
+
     if route.get(at + 1)?.start == passage.end { reads[passage.end] += 1 }
   }
 
@@ -22,13 +36,18 @@ fn count_reads(units: [Unit], route: [Passage]) -> List<Size> {
 }
 
 // What some jumps cost if they all need a turn. The time is in microseconds.
-data JumpCost { turns: Int = 0, hurried_turns: Int = 0, missing_time: i128 = 0 }
+data JumpCost { turns: Size = 0, hurried_turns: Size = 0, missing_time: i128 = 0 }
+  where hurried_turns <= turns and 0 <= missing_time <= i128(turns) * (1 << 60)
 
-fn JumpCost.plus(self, other: JumpCost) -> JumpCost {
+fn JumpCost.plus_jump(self, settings: Settings, pause: Time) -> JumpCost {
+  proved require @turns < 1 << 56
+  claim result.faults() == @faults().plus(jump_faults(settings, pause))
+
+  if pause >= settings.turn_time { return JumpCost { ..self, turns: @turns + 1 } }
   JumpCost {
-    turns: @turns + other.turns,
-    hurried_turns: @hurried_turns + other.hurried_turns,
-    missing_time: @missing_time + other.missing_time,
+    turns: @turns + 1,
+    hurried_turns: @hurried_turns + 1,
+    missing_time: @missing_time + (settings.turn_time - pause).micros(),
   }
 }
 
@@ -37,21 +56,21 @@ fn JumpCost.plus(self, other: JumpCost) -> JumpCost {
 data Traffic { reads: Size, jumps: JumpCost = JumpCost {} }
 
 // A jump as the planner sees it, from its earlier unit to its `last`, whichever way it's made.
-data Leap { last: Size, cost: JumpCost }
+data Leap { last: Size, pause: Time }
 
-fn leaps_from_each_unit(units: [Unit], settings: Settings, route: [Passage]) -> List<List<Leap>> {
+fn leaps_from_each_unit(units: [Unit], route: [Passage]) -> List<List<Leap>> {
+  proved require is_route(units, route)
+  claim result.size == units.size
+  claim every start, leaps in result { leaps == leaps_from(route, start, route.size) }
+
   var leaps = List.filled(units.size, List<Leap>())
   for at, passage in route {
+    invariant leaps.size == units.size
+    invariant every start, found in leaps { found == leaps_from(route, start, at) }
+
     if not jumps_after(route, at) { continue }
     (from, to) = (passage.end - 1, route[at + 1].start)
-    cost = if passage.pause < settings.turn_time {
-      missing_time = (settings.turn_time - passage.pause).micros()
-      JumpCost { turns: 1, hurried_turns: 1, missing_time }
-    } else {
-      JumpCost { turns: 1 }
-    }
-
-    leaps[min(from, to)].push(Leap { last: max(from, to), cost })
+    leaps[min(from, to)].push(Leap { last: max(from, to), pause: passage.pause })
   }
 
   leaps
@@ -63,12 +82,37 @@ fn jumps_after(route: [Passage], at: Size) -> Bool {
 }
 
 // Says where each of the route's jumps falls on these pages.
-fn find_jumps(settings: Settings, route: [Passage], pages: [Page]) -> List<Jump> {
+fn find_jumps(settings: Settings, route: [Passage], pages: [Span]) -> List<Jump> {
+  proved require covers(pages, 0, pages.last()?.end else 0)
+  proved require every passage in route {
+    passage.start < passage.end <= (pages.last()?.end else 0)
+  }
+
+  claim result.map(jump => jump.passage)
+    == range_list(0, route.size).filter(at => is_jump(route, at))
+  claim every jump in result { jump.is_reported_truly(settings, route, pages) }
+  claim result.count(jump => jump.kind is :hurried_turn(_))
+    == hurried_jumps(settings, route, pages, route.size)
+
   var jumps = List<Jump>()
   for at, passage in route {
+    invariant jumps.map(jump => jump.passage)
+      == range_list(0, at).filter(each => is_jump(route, each))
+    invariant every jump in jumps { jump.is_reported_truly(settings, route, pages) }
+    invariant jumps.count(jump => jump.kind is :hurried_turn(_))
+      == hurried_jumps(settings, route, pages, at)
+
     if not jumps_after(route, at) { continue }
     from_page = page_holding(pages, passage.end - 1)
     to_page = page_holding(pages, route[at + 1].start)
+    proof parted_unless_in_view(
+      settings.view,
+      pages,
+      passage.end - 1,
+      route[at + 1].start,
+      from_page,
+      to_page,
+    )
     kind: JumpKind = if settings.view.opening_of(from_page) == settings.view.opening_of(to_page) {
       :in_view
     } else if passage.pause < settings.turn_time {
@@ -83,6 +127,9 @@ fn find_jumps(settings: Settings, route: [Passage], pages: [Page]) -> List<Jump>
   jumps
 }
 
-fn page_holding(pages: [Page], unit: Size) -> Size {
-  pages.partition_point(page => page.units.end <= unit)
+fn page_holding(pages: [Span], unit: Size) -> Size {
+  proved require covers(pages, 0, pages.last()?.end else 0) and unit < (pages.last()?.end else 0)
+  claim is_on_page(pages, result, unit)
+
+  pages.partition_point(page => page.end <= unit)
 }

@@ -158,7 +158,13 @@ spec fn needs_turn(view: View, route: [Passage], pages: [Span], at: Int) -> Bool
 
 // Every hurried turn that a performance makes, at the end of a page or in a jump.
 spec fn hurried_turns(units: [Unit], settings: Settings, route: [Passage], pages: [Span]) -> Int {
-  hurried_page_ends(units, settings, route, pages) + range_list(0, route.size).count(
+  hurried_page_ends(units, settings, route, pages)
+    + hurried_jumps(settings, route, pages, route.size)
+}
+
+// Those in the jumps that follow the first `count` passages.
+spec fn hurried_jumps(settings: Settings, route: [Passage], pages: [Span], count: Int) -> Int {
+  range_list(0, count).count(
     at => needs_turn(settings.view, route, pages, at) and route[at].pause < settings.turn_time
   )
 }
@@ -338,6 +344,31 @@ spec fn Page.is_flagged_truly(
     :hurried_turn(missing) => is_hurried(units, settings, turned, reads, end)
       and missing == settings.turn_time - units[end - 1].pause
   }
+}
+
+spec fn is_on_page(pages: [Span], number: Int, unit: Int) -> Bool {
+  0 <= number < pages.size and pages[number].start <= unit < pages[number].end
+}
+
+// Whether two pages are the same one, or face each other.
+spec fn are_in_view(view: View, number: Int, other: Int) -> Bool {
+  number == other
+    or (max(number, other) == min(number, other) + 1 and not is_turned(view, min(number, other)))
+}
+
+spec fn Jump.is_reported_truly(self, settings: Settings, route: [Passage], pages: [Span]) -> Bool {
+  if not is_jump(route, @passage) { return false }
+  pause = route[@passage].pause
+  in_view = are_in_view(settings.view, @from_page, @to_page)
+
+  is_on_page(pages, @from_page, route[@passage].end - 1)
+    and is_on_page(pages, @to_page, route[@passage + 1].start)
+    and match @kind {
+      :in_view => in_view
+      :turn => not in_view and pause >= settings.turn_time
+      :hurried_turn(missing) =>
+        not in_view and pause < settings.turn_time and missing == settings.turn_time - pause
+    }
 }
 
 // A preview is of the very next units, and stops only at its limit or where the next wouldn't fit.

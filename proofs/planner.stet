@@ -91,18 +91,549 @@ spec fn is_best(
     }
 }
 
-proof fn faults_count_hurried_turns(
+spec fn side_of(view: View, number: Int) -> Side {
+  if is_turned(view, number) { :right } else { :left }
+}
+
+// The faults of a page whose opening starts at `opened`, and of the jumps that are charged to it.
+spec fn step_faults(
+  units: [Unit],
+  settings: Settings,
+  route: [Passage],
+  side: Side,
+  opened: Int,
+  start: Int,
+  end: Int,
+) -> Faults {
+  page_faults(units, settings, side is :right, times_read(route, end), start, end).plus(
+    if side is :right {
+      charged_faults(settings, route, opened, end, route.size)
+    } else {
+      Faults {}
+    }
+  )
+}
+
+// The least faults of any pages from `start` on, if the first is in an opening that starts at
+// `opened`.
+spec fn least_faults(
+  units: [Unit],
+  settings: Settings,
+  route: [Passage],
+  side: Side,
+  opened: Int,
+  start: Int,
+) -> Faults {
+  opaque
+
+  decreases (units.size - start, if side is :right { 1 } else { 0 }, units.size - start + 2)
+
+  if not (0 <= start < units.size) { return Faults {} }
+  least_ending_before(units, settings, route, side, opened, start, units.size + 1) else Faults {}
+}
+
+// The same, of those whose first page ends before `limit`, if there are any.
+spec fn least_ending_before(
+  units: [Unit],
+  settings: Settings,
+  route: [Passage],
+  side: Side,
+  opened: Int,
+  start: Int,
+  limit: Int,
+) -> Faults? {
+  opaque
+
+  decreases (units.size - start, if side is :right { 1 } else { 0 }, limit - start)
+
+  if not (0 <= start < limit <= units.size + 1) { return none }
+  end = limit - 1
+  shorter = least_ending_before(units, settings, route, side, opened, start, end)
+  if not is_allowed_page(units, settings, side is :right, start, end) { return shorter }
+  total = step_faults(units, settings, route, side, opened, start, end).plus(
+    least_faults(
+      units,
+      settings,
+      route,
+      settings.view.side_after(side),
+      if side is :right { end } else { opened },
+      end,
+    )
+  )
+  if shorter is some(least) and least.is_no_worse_than(total) { least } else { total }
+}
+
+// The least faults from `start` on, if the first page ends at `end`.
+spec fn least_with(
+  units: [Unit],
+  settings: Settings,
+  route: [Passage],
+  side: Side,
+  opened: Int,
+  start: Int,
+  end: Int,
+) -> Faults {
+  step_faults(units, settings, route, side, opened, start, end).plus(
+    least_faults(
+      units,
+      settings,
+      route,
+      settings.view.side_after(side),
+      if side is :right { end } else { opened },
+      end,
+    )
+  )
+}
+
+spec fn is_best_end(
+  units: [Unit],
+  settings: Settings,
+  route: [Passage],
+  side: Side,
+  opened: Int,
+  start: Int,
+  end: Int,
+) -> Bool {
+  is_allowed_page(units, settings, side is :right, start, end)
+    and least_with(units, settings, route, side, opened, start, end)
+      == least_faults(units, settings, route, side, opened, start)
+}
+
+proof fn least_of_shorter(
+  units: [Unit],
+  settings: Settings,
+  route: [Passage],
+  side: Side,
+  opened: Int,
+  start: Int,
+  limit: Int,
+) {
+  require 0 <= start <= limit <= units.size + 1
+  decreases limit - start
+
+  spec found = least_ending_before(units, settings, route, side, opened, start, limit)
+  claim every end in start..limit {
+    if is_allowed_page(units, settings, side is :right, start, end) {
+      found is some(least)
+        and least.is_no_worse_than(least_with(units, settings, route, side, opened, start, end))
+    }
+  }
+
+  claim if found is some(least) {
+    any end in start..limit {
+      is_allowed_page(units, settings, side is :right, start, end)
+        and least == least_with(units, settings, route, side, opened, start, end)
+    }
+  }
+
+  if start < limit {
+    least_of_shorter(units, settings, route, side, opened, start, limit - 1)
+  }
+}
+
+// If some page is allowed, it does no better than the least, and there's one that does as well.
+proof fn least_is_least(
+  units: [Unit],
+  settings: Settings,
+  route: [Passage],
+  side: Side,
+  opened: Int,
+  start: Int,
+  end: Int,
+) {
+  require is_allowed_page(units, settings, side is :right, start, end)
+  claim least_faults(units, settings, route, side, opened, start)
+    .is_no_worse_than(least_with(units, settings, route, side, opened, start, end))
+  claim any best in start..=units.size {
+    is_best_end(units, settings, route, side, opened, start, best)
+  }
+
+  least_of_shorter(units, settings, route, side, opened, start, units.size + 1)
+}
+
+spec fn is_least(
+  units: [Unit],
+  settings: Settings,
+  route: [Passage],
+  side: Side,
+  opened: Int,
+  start: Int,
+  plan: Plan,
+) -> Bool {
+  is_best_end(units, settings, route, side, opened, start, plan.end)
+    and plan.cost.faults() == least_faults(units, settings, route, side, opened, start)
+}
+
+// The left-hand plan leads to the best page to face it.
+spec fn is_least_spread(
+  units: [Unit],
+  settings: Settings,
+  route: [Passage],
+  start: Int,
+  plan: Plan,
+) -> Bool {
+  is_least(units, settings, route, :left, start, start, plan)
+    and (plan.end == units.size
+      or is_best_end(units, settings, route, :right, start, plan.end, plan.next_end))
+}
+
+// Whether the plans for the page after a turn are the best, from `start` on.
+spec fn are_openings_best(
+  units: [Unit],
+  settings: Settings,
+  route: [Passage],
+  plans: [Plans],
+  start: Int,
+) -> Bool {
+  plans.size == units.size + 1
+    and start >= 0
+    and plans[units.size].left.cost.faults() == Faults {}
+    and plans[units.size].right.cost.faults() == Faults {}
+    and not plans[units.size].is_stale
+    and every at in start..units.size {
+      if settings.view is :single {
+        is_least(units, settings, route, :right, at, at, plans[at].right)
+      } else {
+        is_least_spread(units, settings, route, at, plans[at].left)
+      }
+    }
+}
+
+// Whether the right-hand plans from `start` on are stale, or else the best to face a page that
+// starts at `opened`.
+spec fn are_facing_best(
+  units: [Unit],
+  settings: Settings,
+  route: [Passage],
+  plans: [Plans],
+  opened: Int,
+  start: Int,
+) -> Bool {
+  plans.size == units.size + 1 and start >= 0 and every at in start..units.size {
+    settings.view is :single
+      or plans[at].is_stale
+      or is_least(units, settings, route, :right, opened, at, plans[at].right)
+  }
+}
+
+// Whether the plans have only changed by going stale, where these jumps cross.
+spec fn are_marked(before: [Plans], plans: [Plans], start: Int, leaps: [Leap]) -> Bool {
+  plans.size == before.size and every at, each in plans {
+    each.left == before[at].left
+      and each.right == before[at].right
+      and each.is_stale == (before[at].is_stale or leaps.any(leap => start < at <= leap.last))
+  }
+}
+
+proof fn plan_is_least(
+  units: [Unit],
+  settings: Settings,
+  route: [Passage],
+  side: Side,
+  opened: Int,
+  start: Int,
+  plan: Plan,
+) {
+  require is_allowed_page(units, settings, side is :right, start, plan.end)
+  require plan.cost.faults() == least_with(units, settings, route, side, opened, start, plan.end)
+  require every end in start..=units.size {
+    if is_allowed_page(units, settings, side is :right, start, end) {
+      plan.cost.faults()
+        .is_no_worse_than(least_with(units, settings, route, side, opened, start, end))
+    }
+  }
+
+  claim is_least(units, settings, route, side, opened, start, plan)
+
+  least_is_least(units, settings, route, side, opened, start, plan.end)
+}
+
+proof fn right_plan_is_least(
+  units: [Unit],
+  settings: Settings,
+  route: [Passage],
+  traffic: [Traffic],
+  plans: [Plans],
+  opened: Int,
+  start: Int,
+  plan: Plan,
+) {
+  require is_traffic(units, settings, route, traffic, opened)
+  require are_openings_best(units, settings, route, plans, start + 1)
+  require is_best(units, settings, traffic, plans, :right, start, plan)
+  require settings.view is :single
+    or is_least_spread(units, settings, route, start, plans[start].left)
+  claim is_least(units, settings, route, :right, opened, start, plan)
+
+  prove every end in start..=units.size {
+    if is_allowed_page(units, settings, true, start, end) {
+      faults_from(units, settings, traffic, plans, :right, start, end)
+        == least_with(units, settings, route, :right, opened, start, end)
+    }
+  }
+
+  plan_is_least(units, settings, route, :right, opened, start, plan)
+}
+
+proof fn left_plan_is_least(
+  units: [Unit],
+  settings: Settings,
+  route: [Passage],
+  traffic: [Traffic],
+  plans: [Plans],
+  start: Int,
+  trials: [Trial],
+  plan: Plan,
+) {
+  require settings.view is not :single, is_traffic(units, settings, route, traffic, start)
+  require are_openings_best(units, settings, route, plans, start + 1)
+  require are_facing_best(units, settings, route, plans, start, start + 1)
+  require are_complete(units, settings, :left, start, trials)
+  require every trial in trials { trial.end < plans.size and not plans[trial.end].is_stale }
+  require is_best(units, settings, traffic, plans, :left, start, plan)
+  require plan.next_end == plans[plan.end].right.end
+  claim is_least_spread(units, settings, route, start, plan)
+
+  prove every end in start..=units.size {
+    if is_allowed_page(units, settings, false, start, end) {
+      not plans[end].is_stale
+        and faults_from(units, settings, traffic, plans, :left, start, end)
+          == least_with(units, settings, route, :left, start, start, end)
+    }
+  }
+
+  plan_is_least(units, settings, route, :left, start, start, plan)
+}
+
+// A right-hand plan isn't affected by jumps that stop short of its page.
+proof fn stays_least(
+  units: [Unit],
+  settings: Settings,
+  route: [Passage],
+  opened: Int,
+  start: Int,
+  plan: Plan,
+) {
+  require is_least(units, settings, route, :right, opened + 1, start, plan)
+  require every leap in leaps_from(route, opened, route.size) { leap.last < start }
+  claim is_least(units, settings, route, :right, opened, start, plan)
+
+  prove every end in start..=units.size {
+    least_with(units, settings, route, :right, opened, start, end)
+      == least_with(units, settings, route, :right, opened + 1, start, end)
+  } by {
+    leaps_add_up(settings, route, opened, end, route.size)
+  }
+
+  prove every end in start..=units.size {
+    if is_allowed_page(units, settings, true, start, end) {
+      plan.cost.faults()
+        .is_no_worse_than(least_with(units, settings, route, :right, opened, start, end))
+    }
+  } by {
+    least_is_least(units, settings, route, :right, opened + 1, start, end)
+  }
+
+  plan_is_least(units, settings, route, :right, opened, start, plan)
+}
+
+proof fn fresh_plans_stay_best(
+  units: [Unit],
+  settings: Settings,
+  route: [Passage],
+  before: [Plans],
+  plans: [Plans],
+  start: Int,
+) {
+  require are_facing_best(units, settings, route, before, start + 1, start + 1)
+  require are_marked(before, plans, start, leaps_from(route, start, route.size))
+  claim are_facing_best(units, settings, route, plans, start, start + 1)
+
+  prove every at in start + 1..units.size {
+    if settings.view is not :single and not plans[at].is_stale {
+      is_least(units, settings, route, :right, start, at, plans[at].right)
+    }
+  } by {
+    stays_least(units, settings, route, start, at, plans[at].right)
+  }
+}
+
+// The page that follows a left-hand blank can move to the left, with the blank after it or dropped.
+proof fn left_blank_is_no_better(units: [Unit], settings: Settings, route: [Passage], start: Int) {
+  require is_allowed_page(units, settings, true, start, start)
+  require units.all(unit => unit.fits_page(settings))
+  claim least_faults(units, settings, route, :left, start, start)
+    .is_no_worse_than(least_with(units, settings, route, :left, start, start, start))
+
+  least_is_least(units, settings, route, :right, start, start, start)
+  prove every end in start..=units.size {
+    if is_best_end(units, settings, route, :right, start, start, end) {
+      least_faults(units, settings, route, :left, start, start)
+        .is_no_worse_than(least_with(units, settings, route, :left, start, start, start))
+    }
+  } by {
+    if start < end < units.size {
+      prove is_line(units, settings, end, end + 1)
+      prove fits_on_page(units, settings, end, end + 1)
+      least_is_least(units, settings, route, :right, start, end, end)
+    }
+
+    if start < end {
+      least_is_least(units, settings, route, :left, start, start, end)
+    }
+  }
+}
+
+proof fn last_page_adds_its_faults(
+  units: [Unit],
+  settings: Settings,
+  route: [Passage],
+  pages: [Span],
+) {
+  require is_route(units, route), pages.size > 0, covers(pages, 0, pages[pages.size - 1].end)
+
+  spec number = pages.size - 1
+  claim faults(units, settings, route, pages)
+    == faults(units, settings, route, pages[..number]).plus(
+      step_faults(
+        units,
+        settings,
+        route,
+        side_of(settings.view, number),
+        opening_start(settings.view, pages[..number]),
+        pages[number].start,
+        pages[number].end,
+      )
+    )
+
+  last_page_adds_its_jumps(settings, route, pages, route.size)
+}
+
+// Switching to the best pages after some of a layout's is no worse than switching after more.
+proof fn least_beats_prefix(
+  units: [Unit],
+  settings: Settings,
+  route: [Passage],
+  pages: [Span],
+  end: Int,
+) {
+  require is_route(units, route), covers(pages, 0, end), units.all(unit => unit.fits_page(settings))
+  require every page in pages { is_allowed_page(units, settings, true, page.start, page.end) }
+  decreases pages.size
+  claim least_faults(units, settings, route, settings.view.first_side(), 0, 0).is_no_worse_than(
+    faults(units, settings, route, pages).plus(
+      least_faults(
+        units,
+        settings,
+        route,
+        side_of(settings.view, pages.size),
+        opening_start(settings.view, pages),
+        end,
+      )
+    )
+  )
+
+  if pages.last() is some(page) {
+    earlier = pages[..pages.size - 1]
+    side = side_of(settings.view, earlier.size)
+    least_beats_prefix(units, settings, route, earlier, page.start)
+    last_page_adds_its_faults(units, settings, route, pages)
+    if page.start == page.end and side is :left {
+      prove opening_start(settings.view, earlier) == page.start
+      left_blank_is_no_better(units, settings, route, page.start)
+    } else {
+      least_is_least(
+        units,
+        settings,
+        route,
+        side,
+        opening_start(settings.view, earlier),
+        page.start,
+        page.end,
+      )
+    }
+  } else {
+    no_pages_part_no_jumps(settings, route, pages, route.size)
+  }
+}
+
+proof fn faults_count_hurried_ends(
   units: [Unit],
   settings: Settings,
   route: [Passage],
   pages: [Span],
 ) {
   decreases pages.size
+  claim faults_of_pages(units, settings, route, pages).hurried_turns
+    == hurried_page_ends(units, settings, route, pages)
+
+  if pages.size > 0 {
+    faults_count_hurried_ends(units, settings, route, pages[..pages.size - 1])
+  }
+}
+
+proof fn faults_count_hurried_turns(
+  units: [Unit],
+  settings: Settings,
+  route: [Passage],
+  pages: [Span],
+) {
   claim faults(units, settings, route, pages).hurried_turns
     == hurried_turns(units, settings, route, pages)
 
+  faults_count_hurried_ends(units, settings, route, pages)
+  faults_count_hurried_jumps(settings, route, pages, route.size)
+}
+
+proof fn flags_count_hurried_ends(
+  units: [Unit],
+  settings: Settings,
+  route: [Passage],
+  pages: [Page],
+  spans: [Span],
+) {
+  require spans == pages.map(page => page.units)
+  require every number, page in pages {
+    page.is_flagged_truly(
+      units,
+      settings,
+      is_turned(settings.view, number),
+      times_read(route, page.units.end),
+    )
+  }
+
+  decreases pages.size
+  claim pages.sum(page => if page.after is :hurried_turn(_) {
+    times_read(route, page.units.end)
+  } else {
+    0
+  }) == hurried_page_ends(units, settings, route, spans)
+
   if pages.size > 0 {
-    faults_count_hurried_turns(units, settings, route, pages[..pages.size - 1])
+    flags_count_hurried_ends(
+      units,
+      settings,
+      route,
+      pages[..pages.size - 1],
+      spans[..pages.size - 1],
+    )
+  }
+}
+
+proof fn least_beats_all(units: [Unit], settings: Settings, route: [Passage], best: [Span]) {
+  require is_route(units, route), units.all(unit => unit.fits_page(settings))
+  require faults(units, settings, route, best)
+    == least_faults(units, settings, route, settings.view.first_side(), 0, 0)
+  claim every rival: List<Span> {
+    if is_rival(units, settings, rival) {
+      hurried_turns(units, settings, route, best) <= hurried_turns(units, settings, route, rival)
+        and faults(units, settings, route, best)
+          .is_no_worse_than(faults(units, settings, route, rival))
+    }
+  } by {
+    faults_count_hurried_turns(units, settings, route, best)
+    faults_count_hurried_turns(units, settings, route, rival)
+    least_beats_prefix(units, settings, route, rival, units.size)
   }
 }
 
@@ -116,7 +647,7 @@ proof fn faults_show_full_pages(
   require every page in pages { page.end <= units.size }
   decreases pages.size
 
-  spec total = faults(units, settings, route, pages)
+  spec total = faults_of_pages(units, settings, route, pages)
   claim total.hurried_turns >= 0 and total.missing_time >= 0
   claim total.hurried_turns > 0 or total.missing_time == 0
   claim total.blanks >= 0 and total.underfull_pages >= 0
@@ -141,16 +672,19 @@ proof fn best_keeps_pages_full(units: [Unit], settings: Settings, route: [Passag
     faults_count_hurried_turns(units, settings, route, rival)
     faults_show_full_pages(units, settings, route, rival)
     faults_show_full_pages(units, settings, route, best)
+    jumps_only_cost_turns(settings, route, rival, route.size)
+    jumps_only_cost_turns(settings, route, best, route.size)
   }
 }
 
 spec fn Cost.has_pages_at_most(self, limit: Int) -> Bool {
   @hurried_turns <= @pages * (1 << 60)
+    and @jump_turns <= @pages * (1 << 60)
     and @blanks <= @pages
     and @underfull_pages <= @pages
     and @missing_previews <= @pages
     and @pages <= limit
-    and @missing_time.high <= @pages * (1 << 64)
+    and @missing_time.high <= @pages * (1 << 65)
     and @looseness.high <= @pages * (1 << 64)
     and -@haste <= @pages * (1 << 60)
 }

@@ -1,0 +1,239 @@
+// Terms and lemmas for what a route costs, and for charging each jump to just one turn.
+
+part of pageturns
+
+spec fn are_counted(units: [Unit], route: [Passage], reads: [Size]) -> Bool {
+  reads.size == units.size + 1 and every end, count in reads { count == times_read(route, end) }
+}
+
+// Whether these are the faults of at most `count` jumps, and of nothing else.
+spec fn Faults.are_of_jumps(self, count: Int) -> Bool {
+  0 <= @hurried_turns <= @jump_turns <= max(count, 0)
+    and @missing_time >= 0
+    and (@hurried_turns > 0 or @missing_time == 0)
+    and self == Faults {
+      hurried_turns: @hurried_turns,
+      missing_time: @missing_time,
+      jump_turns: @jump_turns,
+    }
+}
+
+// Whether the jump after the passage at `at` reaches past the end of an opening from inside it.
+spec fn is_charged(route: [Passage], at: Int, opened: Int, end: Int) -> Bool {
+  if not is_jump(route, at) { return false }
+  (from, to) = (route[at].end - 1, route[at + 1].start)
+  opened <= min(from, to) < end <= max(from, to)
+}
+
+// The faults of those jumps, among the ones that follow the first `count` passages.
+spec fn charged_faults(
+  settings: Settings,
+  route: [Passage],
+  opened: Int,
+  end: Int,
+  count: Int,
+) -> Faults {
+  decreases count
+  claim result.are_of_jumps(count)
+  claim if end <= opened { result == Faults {} }
+
+  if count <= 0 { return Faults {} }
+  earlier = charged_faults(settings, route, opened, end, count - 1)
+  if not is_charged(route, count - 1, opened, end) { return earlier }
+  earlier.plus(jump_faults(settings, route[count - 1].pause))
+}
+
+// Whether the traffic is right for an opening that starts at `opened`.
+spec fn is_traffic(
+  units: [Unit],
+  settings: Settings,
+  route: [Passage],
+  traffic: [Traffic],
+  opened: Int,
+) -> Bool {
+  traffic.size == units.size + 1 and every end, each in traffic {
+    each.reads == times_read(route, end)
+      and each.jumps.faults() == charged_faults(settings, route, opened, end, route.size)
+  }
+}
+
+spec fn leaps_from(route: [Passage], start: Int, count: Int) -> [Leap] {
+  decreases count
+
+  if count <= 0 { return [] }
+  at = count - 1
+  earlier = leaps_from(route, start, at)
+  if not is_jump(route, at) or min(route[at].end - 1, route[at + 1].start) != start {
+    return earlier
+  }
+
+  earlier + [Leap { last: max(route[at].end - 1, route[at + 1].start), pause: route[at].pause }]
+}
+
+// The faults of the leaps from `start` that cross a break at `end`.
+spec fn leap_faults(settings: Settings, start: Int, leaps: [Leap], end: Int) -> Faults {
+  claim result.are_of_jumps(leaps.size)
+  claim if leaps.all(leap => leap.last < end) { result == Faults {} }
+
+  leap = leaps.last() else return Faults {}
+  earlier = leap_faults(settings, start, leaps[..leaps.size - 1], end)
+  if start < end <= leap.last { earlier.plus(jump_faults(settings, leap.pause)) } else { earlier }
+}
+
+proof fn leaps_add_up(settings: Settings, route: [Passage], start: Int, end: Int, count: Int) {
+  decreases count
+  claim charged_faults(settings, route, start, end, count)
+    == charged_faults(settings, route, start + 1, end, count)
+      .plus(leap_faults(settings, start, leaps_from(route, start, count), end))
+
+  if count > 0 { leaps_add_up(settings, route, start, end, count - 1) }
+}
+
+proof fn leaps_stay_inside(units: [Unit], route: [Passage], start: Int, count: Int) {
+  require is_route(units, route)
+  decreases count
+  claim every leap in leaps_from(route, start, count) { leap.last < units.size }
+
+  if count > 0 { leaps_stay_inside(units, route, start, count - 1) }
+}
+
+proof fn leaps_are_charged(units: [Unit], settings: Settings, route: [Passage], start: Int) {
+  require is_route(units, route)
+  claim every leap in leaps_from(route, start, route.size) { leap.last < units.size }
+  claim every end in 0..=units.size {
+    charged_faults(settings, route, start, end, route.size)
+      == charged_faults(settings, route, start + 1, end, route.size)
+        .plus(leap_faults(settings, start, leaps_from(route, start, route.size), end))
+  } by {
+    leaps_add_up(settings, route, start, end, route.size)
+  }
+
+  leaps_stay_inside(units, route, start, route.size)
+}
+
+// The first unit of the opening that the page after these is in.
+spec fn opening_start(view: View, pages: [Span]) -> Int {
+  last = pages.last() else return 0
+  if is_turned(view, pages.size - 1) {
+    last.end
+  } else {
+    opening_start(view, pages[..pages.size - 1])
+  }
+}
+
+proof fn last_page_parts(view: View, pages: [Span], from: Int, to: Int) {
+  require pages.size > 0
+
+  spec number = pages.size - 1
+  claim are_parted(view, pages, from, to)
+    == (are_parted(view, pages[..number], from, to)
+      or (is_turned(view, number) and min(from, to) < pages[number].end <= max(from, to)))
+}
+
+// A jump that reaches the end of these pages has crossed a turn if it began before their last one.
+proof fn parted_by_last_turn(view: View, pages: [Span], end: Int, from: Int, to: Int) {
+  require covers(pages, 0, end), 0 <= min(from, to), end <= max(from, to)
+  decreases pages.size
+  claim opening_start(view, pages) <= end
+  claim are_parted(view, pages, from, to) == (min(from, to) < opening_start(view, pages))
+
+  if pages.last() is some(last) {
+    parted_by_last_turn(view, pages[..pages.size - 1], last.start, from, to)
+    last_page_parts(view, pages, from, to)
+  }
+}
+
+proof fn last_page_adds_its_jumps(settings: Settings, route: [Passage], pages: [Span], count: Int) {
+  require pages.size > 0, covers(pages, 0, pages[pages.size - 1].end)
+  require every passage in route { passage.end > 0 }
+  decreases count
+
+  spec number = pages.size - 1
+  claim faults_of_jumps(settings, route, pages, count)
+    == faults_of_jumps(settings, route, pages[..number], count).plus(
+      if is_turned(settings.view, number) {
+        charged_faults(
+          settings,
+          route,
+          opening_start(settings.view, pages[..number]),
+          pages[number].end,
+          count,
+        )
+      } else {
+        Faults {}
+      }
+    )
+
+  if count > 0 { last_page_adds_its_jumps(settings, route, pages, count - 1) }
+  if is_jump(route, count - 1) {
+    (from, to) = (route[count - 1].end - 1, route[count].start)
+    last_page_parts(settings.view, pages, from, to)
+    if pages[number].end <= max(from, to) {
+      parted_by_last_turn(settings.view, pages[..number], pages[number].start, from, to)
+    }
+  }
+}
+
+proof fn no_pages_part_no_jumps(settings: Settings, route: [Passage], pages: [Span], count: Int) {
+  require pages.size == 0
+  decreases count
+  claim faults_of_jumps(settings, route, pages, count) == Faults {}
+
+  if count > 0 { no_pages_part_no_jumps(settings, route, pages, count - 1) }
+}
+
+proof fn jumps_only_cost_turns(settings: Settings, route: [Passage], pages: [Span], count: Int) {
+  decreases count
+  claim faults_of_jumps(settings, route, pages, count).are_of_jumps(count)
+
+  if count > 0 { jumps_only_cost_turns(settings, route, pages, count - 1) }
+}
+
+proof fn faults_count_hurried_jumps(
+  settings: Settings,
+  route: [Passage],
+  pages: [Span],
+  count: Int,
+) {
+  require count >= 0
+  decreases count
+  claim faults_of_jumps(settings, route, pages, count).hurried_turns
+    == hurried_jumps(settings, route, pages, count)
+
+  if count > 0 {
+    faults_count_hurried_jumps(settings, route, pages, count - 1)
+  }
+}
+
+proof fn ends_are_in_order(pages: [Span], end: Int) {
+  require covers(pages, 0, end)
+  decreases pages.size
+  claim every later, page in pages {
+    every number in 0..later { pages[number].end <= page.start }
+  }
+
+  if pages.last() is some(last) { ends_are_in_order(pages[..pages.size - 1], last.start) }
+}
+
+// No turn lies between two units just when they're on the same page or on facing pages.
+proof fn parted_unless_in_view(
+  view: View,
+  pages: [Span],
+  from: Int,
+  to: Int,
+  from_page: Int,
+  to_page: Int,
+) {
+  require covers(pages, 0, pages.last()?.end else 0)
+  require is_on_page(pages, from_page, from), is_on_page(pages, to_page, to)
+  claim are_parted(view, pages, from, to) == not are_in_view(view, from_page, to_page)
+
+  ends_are_in_order(pages, pages.last()?.end else 0)
+  (first, last) = (min(from_page, to_page), max(from_page, to_page))
+  prove every number in 0..pages.size {
+    (min(from, to) < pages[number].end <= max(from, to)) == (first <= number < last)
+  }
+
+  prove if first < last { min(from, to) < pages[first].end <= max(from, to) }
+  prove if first + 1 < last { min(from, to) < pages[first + 1].end <= max(from, to) }
+}
