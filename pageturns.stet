@@ -146,6 +146,29 @@ pub fn paginate(units: [Unit], settings: Settings) -> List<Page> fails UnitTooLa
   // So all that's claimed of `paginate_route` holds here too.
   claim if succeeds { result == paginate_route(units, settings, []).pages }
 
+  // With no route, every turn is made once.
+  claim if succeeds {
+    every number, page in result {
+      page.is_flagged_truly(units, settings, is_turned(settings.view, number), reads: 1)
+    }
+  }
+
+  claim if succeeds {
+    every rival: List<Span> {
+      if is_rival(units, settings, rival) {
+        result.count(page => page.after is :hurried_turn(_)) <= range_list(0, rival.size).count(
+          number => is_hurried(
+            units,
+            settings,
+            is_turned(settings.view, number),
+            reads: 1,
+            end: rival[number].end,
+          )
+        )
+      }
+    }
+  }
+
   layout = paginate_route(units, settings, []) catch InvalidPassage(_) {
     panic("an empty route has no passage to refuse")
   }
@@ -229,7 +252,38 @@ pub fn paginate_route(units: [Unit], settings: Settings, route: [Passage]) -> La
     }
   }
 
-  // No layout that the settings permit has fewer hurried turns. So if one has none, nor does this.
+  // A reader who reads on to a unit that's out of view is told to turn, and warned if time is
+  // short.
+  claim if succeeds {
+    every at in 0..route.size {
+      every unit in 1..units.size {
+        if reads_on(route, at, unit)
+            and are_parted(settings.view, result.pages.map(page => page.units), unit - 1, unit) {
+          result.pages.any(
+            page => page.units.end == unit
+              and if units[unit - 1].pause < settings.turn_time {
+                page.after is :hurried_turn(_)
+              } else {
+                page.after is :turn
+              }
+          )
+        }
+      }
+    }
+  }
+
+  // A reader is never hurried, at a page's end or in a jump, if some layout has time for every
+  // turn.
+  claim if succeeds {
+    every rival: List<Span> {
+      if is_rival(units, settings, rival) and hurried_turns(units, settings, route, rival) == 0 {
+        not result.pages.any(page => page.after is :hurried_turn(_))
+          and not result.jumps.any(jump => jump.kind is :hurried_turn(_))
+      }
+    }
+  }
+
+  // No layout that the settings permit has fewer hurried turns.
   claim if succeeds {
     every rival: List<Span> {
       if is_rival(units, settings, rival) {
@@ -295,6 +349,7 @@ pub fn paginate_route(units: [Unit], settings: Settings, route: [Passage]) -> La
   proof pages_are_in_order(pages, units.size)
   proof previews_come_last(units, settings, pages)
   jumps = find_jumps(settings, route, spans)
+  proof no_count_means_no_flags(units, settings, route, pages, jumps)
   Layout { pages, jumps }
 }
 

@@ -620,6 +620,37 @@ proof fn flags_count_hurried_ends(
   }
 }
 
+proof fn no_count_means_no_flags(
+  units: [Unit],
+  settings: Settings,
+  route: [Passage],
+  pages: [Page],
+  jumps: [Jump],
+) {
+  require every number, page in pages {
+    page.is_flagged_truly(
+      units,
+      settings,
+      is_turned(settings.view, number),
+      times_read(route, page.units.end),
+    )
+  }
+
+  spec at_ends = pages.sum(page => if page.after is :hurried_turn(_) {
+    times_read(route, page.units.end)
+  } else {
+    0
+  })
+
+  spec in_jumps = jumps.count(jump => jump.kind is :hurried_turn(_))
+  claim if at_ends + in_jumps <= 0 {
+    not pages.any(page => page.after is :hurried_turn(_))
+      and not jumps.any(jump => jump.kind is :hurried_turn(_))
+  }
+
+  prove at_ends >= 0
+}
+
 proof fn least_beats_all(units: [Unit], settings: Settings, route: [Passage], best: [Span]) {
   require is_route(units, route), units.all(unit => unit.fits_page(settings))
   require faults(units, settings, route, best)
