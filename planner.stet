@@ -195,7 +195,6 @@ fn charge_leaps(
   claim are_marked(old plans, plans, start, leaps)
 
   for at, leap in leaps {
-    invariant traffic.size == old traffic.size and are_marked(old plans, plans, start, leaps[..at])
     invariant every end, each in traffic {
       each.reads == (old traffic)[end].reads
         and each.jumps.faults()
@@ -203,19 +202,11 @@ fn charge_leaps(
     }
 
     spec traffic_before = traffic
-    spec plans_before = plans
     for end in start + 1..leap.last + 1 {
-      invariant traffic.size == traffic_before.size and plans.size == plans_before.size
       invariant every index, each in traffic {
         each.reads == traffic_before[index].reads
           and each.jumps.faults() == traffic_before[index].jumps.faults()
             .plus(if start < index < end { jump_faults(settings, leap.pause) } else { Faults {} })
-      }
-
-      invariant every index, each in plans {
-        each.left == plans_before[index].left
-          and each.right == plans_before[index].right
-          and each.is_stale == (plans_before[index].is_stale or start < index < end)
       }
 
       traffic[end].jumps = traffic[end].jumps.plus_jump(settings, leap.pause)

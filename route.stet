@@ -14,20 +14,11 @@ fn count_reads(units: [Unit], route: [Passage]) -> List<Size> {
   if route.is_empty() { return List.filled(units.size + 1, 1) }
   var reads = List<Size>.filled(units.size + 1, 0)
   for at, passage in route {
-    invariant reads.size == units.size + 1
     invariant every end, count in reads {
       count == range_list(0, at).count(each => reads_on(route, each, end))
     }
 
-    spec before = reads
-    for end in passage.start + 1..passage.end {
-      invariant reads.size == before.size
-      invariant every each, count in reads {
-        count == before[each] + if passage.start < each < end { 1 } else { 0 }
-      }
-
-      reads[end] += 1
-    }
+    for end in passage.start + 1..passage.end { reads[end] += 1 }
 
     if route.get(at + 1)?.start == passage.end { reads[passage.end] += 1 }
   }
@@ -65,9 +56,6 @@ fn leaps_from_each_unit(units: [Unit], route: [Passage]) -> List<List<Leap>> {
 
   var leaps = List.filled(units.size, List<Leap>())
   for at, passage in route {
-    invariant leaps.size == units.size
-    invariant every start, found in leaps { found == leaps_from(route, start, at) }
-
     if not jumps_after(route, at) { continue }
     (from, to) = (passage.end - 1, route[at + 1].start)
     leaps[min(from, to)].push(Leap { last: max(from, to), pause: passage.pause })
@@ -98,7 +86,6 @@ fn find_jumps(settings: Settings, route: [Passage], pages: [Span]) -> List<Jump>
   for at, passage in route {
     invariant jumps.map(jump => jump.passage)
       == range_list(0, at).filter(each => is_jump(route, each))
-    invariant every jump in jumps { jump.is_reported_truly(settings, route, pages) }
     invariant jumps.count(jump => jump.kind is :hurried_turn(_))
       == hurried_jumps(settings, route, pages, at)
 

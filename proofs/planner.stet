@@ -365,13 +365,6 @@ proof fn right_plan_is_least(
     or is_least_spread(units, settings, route, start, plans[start].left)
   claim is_least(units, settings, route, :right, opened, start, plan)
 
-  prove every end in start..=units.size {
-    if is_allowed_page(units, settings, true, start, end) {
-      faults_from(units, settings, traffic, plans, :right, start, end)
-        == least_with(units, settings, route, :right, opened, start, end)
-    }
-  }
-
   plan_is_least(units, settings, route, :right, opened, start, plan)
 }
 
@@ -393,14 +386,6 @@ proof fn left_plan_is_least(
   require is_best(units, settings, traffic, plans, :left, start, plan)
   require plan.next_end == plans[plan.end].right.end
   claim is_least_spread(units, settings, route, start, plan)
-
-  prove every end in start..=units.size {
-    if is_allowed_page(units, settings, false, start, end) {
-      not plans[end].is_stale
-        and faults_from(units, settings, traffic, plans, :left, start, end)
-          == least_with(units, settings, route, :left, start, start, end)
-    }
-  }
 
   plan_is_least(units, settings, route, :left, start, start, plan)
 }
@@ -539,7 +524,6 @@ proof fn least_beats_prefix(
     least_beats_prefix(units, settings, route, earlier, page.start)
     last_page_adds_its_faults(units, settings, route, pages)
     if page.start == page.end and side is :left {
-      prove opening_start(settings.view, earlier) == page.start
       left_blank_is_no_better(units, settings, route, page.start)
     } else {
       least_is_least(
@@ -552,8 +536,6 @@ proof fn least_beats_prefix(
         page.end,
       )
     }
-  } else {
-    no_pages_part_no_jumps(settings, route, pages, route.size)
   }
 }
 
@@ -647,8 +629,6 @@ proof fn no_count_means_no_flags(
     not pages.any(page => page.after is :hurried_turn(_))
       and not jumps.any(jump => jump.kind is :hurried_turn(_))
   }
-
-  prove at_ends >= 0
 }
 
 proof fn least_beats_all(units: [Unit], settings: Settings, route: [Passage], best: [Span]) {
@@ -663,7 +643,6 @@ proof fn least_beats_all(units: [Unit], settings: Settings, route: [Passage], be
     }
   } by {
     faults_count_hurried_turns(units, settings, route, best)
-    faults_count_hurried_turns(units, settings, route, rival)
     least_beats_prefix(units, settings, route, rival, units.size)
   }
 }
@@ -704,7 +683,6 @@ proof fn best_keeps_pages_full(units: [Unit], settings: Settings, route: [Passag
     faults_show_full_pages(units, settings, route, rival)
     faults_show_full_pages(units, settings, route, best)
     jumps_only_cost_turns(settings, route, rival, route.size)
-    jumps_only_cost_turns(settings, route, best, route.size)
   }
 }
 

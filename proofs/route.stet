@@ -89,14 +89,6 @@ proof fn leaps_add_up(settings: Settings, route: [Passage], start: Int, end: Int
   if count > 0 { leaps_add_up(settings, route, start, end, count - 1) }
 }
 
-proof fn leaps_stay_inside(units: [Unit], route: [Passage], start: Int, count: Int) {
-  require is_route(units, route)
-  decreases count
-  claim every leap in leaps_from(route, start, count) { leap.last < units.size }
-
-  if count > 0 { leaps_stay_inside(units, route, start, count - 1) }
-}
-
 proof fn leaps_are_charged(units: [Unit], settings: Settings, route: [Passage], start: Int) {
   require is_route(units, route)
   claim every leap in leaps_from(route, start, route.size) { leap.last < units.size }
@@ -107,8 +99,6 @@ proof fn leaps_are_charged(units: [Unit], settings: Settings, route: [Passage], 
   } by {
     leaps_add_up(settings, route, start, end, route.size)
   }
-
-  leaps_stay_inside(units, route, start, route.size)
 }
 
 // The first unit of the opening that the page after these is in.
@@ -121,15 +111,6 @@ spec fn opening_start(view: View, pages: [Span]) -> Int {
   }
 }
 
-proof fn last_page_parts(view: View, pages: [Span], from: Int, to: Int) {
-  require pages.size > 0
-
-  spec number = pages.size - 1
-  claim are_parted(view, pages, from, to)
-    == (are_parted(view, pages[..number], from, to)
-      or (is_turned(view, number) and min(from, to) < pages[number].end <= max(from, to)))
-}
-
 // A jump that reaches the end of these pages has crossed a turn if it began before their last one.
 proof fn parted_by_last_turn(view: View, pages: [Span], end: Int, from: Int, to: Int) {
   require covers(pages, 0, end), 0 <= min(from, to), end <= max(from, to)
@@ -139,7 +120,6 @@ proof fn parted_by_last_turn(view: View, pages: [Span], end: Int, from: Int, to:
 
   if pages.last() is some(last) {
     parted_by_last_turn(view, pages[..pages.size - 1], last.start, from, to)
-    last_page_parts(view, pages, from, to)
   }
 }
 
@@ -167,7 +147,6 @@ proof fn last_page_adds_its_jumps(settings: Settings, route: [Passage], pages: [
   if count > 0 { last_page_adds_its_jumps(settings, route, pages, count - 1) }
   if is_jump(route, count - 1) {
     (from, to) = (route[count - 1].end - 1, route[count].start)
-    last_page_parts(settings.view, pages, from, to)
     if pages[number].end <= max(from, to) {
       parted_by_last_turn(settings.view, pages[..number], pages[number].start, from, to)
     }
@@ -229,11 +208,4 @@ proof fn parted_unless_in_view(
   claim are_parted(view, pages, from, to) == not are_in_view(view, from_page, to_page)
 
   ends_are_in_order(pages, pages.last()?.end else 0)
-  (first, last) = (min(from_page, to_page), max(from_page, to_page))
-  prove every number in 0..pages.size {
-    (min(from, to) < pages[number].end <= max(from, to)) == (first <= number < last)
-  }
-
-  prove if first < last { min(from, to) < pages[first].end <= max(from, to) }
-  prove if first + 1 < last { min(from, to) < pages[first + 1].end <= max(from, to) }
 }
