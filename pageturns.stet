@@ -346,6 +346,7 @@ pub fn paginate_route(units: [Unit], settings: Settings, route: [Passage]) -> La
   proof least_beats_all(units, settings, route, spans)
   proof flags_count_hurried_ends(units, settings, route, pages, spans)
   proof best_keeps_pages_full(units, settings, route, spans)
+  proof crossed_breaks_are_turns(units, settings, route, pages, spans)
   proof pages_are_in_order(pages, units.size)
   proof previews_come_last(units, settings, pages)
   jumps = find_jumps(settings, route, spans)

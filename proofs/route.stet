@@ -209,3 +209,43 @@ proof fn parted_unless_in_view(
 
   ends_are_in_order(pages, pages.last()?.end else 0)
 }
+
+proof fn crossed_breaks_are_turns(
+  units: [Unit],
+  settings: Settings,
+  route: [Passage],
+  pages: [Page],
+  spans: [Span],
+) {
+  require spans == pages.map(page => page.units)
+  require every number, page in pages {
+    page.is_flagged_truly(
+      units,
+      settings,
+      is_turned(settings.view, number),
+      times_read(route, page.units.end),
+    )
+  }
+
+  claim every at in 0..route.size {
+    every unit in 1..units.size {
+      if reads_on(route, at, unit) and are_parted(settings.view, spans, unit - 1, unit) {
+        pages.any(
+          page => page.units.end == unit
+            and if units[unit - 1].pause < settings.turn_time {
+              page.after is :hurried_turn(_)
+            } else {
+              page.after is :turn
+            }
+        )
+      }
+    }
+  }
+
+  // A break that one passage reads through has been counted.
+  prove every at in 0..route.size {
+    every unit in 1..units.size {
+      if reads_on(route, at, unit) { times_read(route, unit) > 0 }
+    }
+  }
+}
