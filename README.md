@@ -3,7 +3,8 @@
 Breaks performance material into lines and pages, so that turns fall where the reader has a free
 hand. You measure the units (bars, words, the steps of a recipe) and give the pause after each. The
 package loosens pages or leaves one blank to reach a long pause. Where it can't, it flags the turn as
-hurried and previews what comes next. It draws nothing.
+hurried and previews what comes next. If you give it the order of performance, it plans for repeats
+and jumps too. It draws nothing.
 
 ## Using it
 
@@ -38,11 +39,56 @@ end
 
 [demo/main.stet](demo/main.stet) sets a speech on cue cards, with a hurried turn and its preview.
 
+### Repeats and jumps
+
+For material that isn't read straight through, call `paginate_route`. A route is a list of passages,
+in the order that they're performed.
+
+```stet
+import stage/pageturns { Passage, Settings, Unit, paginate_route }
+
+fn main() {
+  // Twenty-four bars, with rests after the tenth and the sixteenth. Bars 11 to 16 are repeated.
+  // The first ending is bars 17 and 18, and the second starts at bar 19.
+  var bars = List.filled(24, Unit { width: 45, height: 60 })
+  (bars[9].pause, bars[15].pause) = (3s, 3s)
+  route = [
+    Passage { start: 0, end: 18 },  // Bars 1 to 18, through the first ending.
+    Passage { start: 10, end: 16, pause: 3s },  // Bars 11 to 16 again, and their rest.
+    Passage { start: 18, end: 24 },  // From the second ending on.
+  ]
+
+  settings = Settings { page_width: 180, page_height: 250, turn_time: 2s }
+  layout = paginate_route(bars, settings, route)
+  for page in layout.pages {
+    Console.print("bars {page.units.start + 1} to {page.units.end}, {page.after}")
+  }
+
+  for jump in layout.jumps {
+    Console.print("after bar {route[jump.passage].end}, go to page {jump.to_page + 1}: {jump.kind}")
+  }
+}
+```
+
+```text
+bars 1 to 10, turn
+bars 11 to 24, end
+after bar 18, go to page 2: in_view
+after bar 16, go to page 2: in_view
+```
+
+Without the route, the first page would end at bar 16, and the repeat would need a hurried turn back.
+
 ### What you give
 
 A `Unit` has a `width` and a `height`, the `pause` after it (none by default), and `ends_line` if
 the next unit has to start a new line. Lengths are whole numbers below 2^32, on any scale. Include
 the space between units and between lines in them. A pause can't be negative.
+
+A `Passage` has the units from `start` up to but not including `end`, and the `pause` before the next
+passage (none by default). Passages may overlap, skip units, and start or finish anywhere. Every unit
+is still printed once, in order. Going to the next passage is a jump, unless that one starts at `end`.
+Then the two are read as one, with the last unit's own pause. An empty route goes straight through.
 
 | Setting | Default | Meaning |
 |-|-|-|
@@ -65,20 +111,39 @@ the space between units and between lines in them. A pause can't be negative.
 - `page.after` is `:facing`, `:turn`, `:hurried_turn(missing_time)` or `:end`.
 - `page.is_blank()` says that a page has no units of its own. It may still have a preview.
 
+`paginate_route` returns a `Layout`, with those `pages` and every one of the route's `jumps`, in order.
+If no unit is too large, it fails with `InvalidPassage` for the first passage that has no units or
+goes past the material. Positions in your lists, and in `pages`, count from 0.
+
+- `jump.passage` is the passage that the jump follows. It leaves `jump.from_page`, and lands on
+  `jump.to_page`.
+- `jump.kind` is `:in_view` if those are the same page or face each other. Otherwise it's `:turn` or
+  `:hurried_turn(missing_time)`, however many pages it crosses. A jump gets no preview, and a preview
+  doesn't put a unit in view.
+- If the route never reads on past a page's end, as before a coda, the turn there is a plain `:turn`.
+
 ### How it chooses
 
 Of the layouts that the settings permit, it takes the one with the fewest hurried turns. Ties go, in
 this order, to the least missing time, the fewest blanks, the fewest pages under `min_fullness`, the
-fewest hurried turns with no room for a preview, the fewest pages, the fullest and most even pages
-before the last, and the longest pauses.
+fewest hurried turns with no room for a preview, the fewest jumps that need a turn, the fewest pages,
+the fullest and most even pages before the last, and the longest pauses.
+
+Hurried turns and missing time include jumps, and count each time that the turn is made. A page with
+no room for its preview counts once. The longest pauses are those of the unhurried turns at pages'
+ends, each counted once if the route makes it at all.
 
 The time taken grows with the number of units, times the units on a page, times the units on a line.
 We measured about 0.1 s for 100,000 bars, and 1.5 s for 100,000 words at 570 to a page.
 Very large pages are slow: 40,000 words on one page took 20 s, and 4,000 units on one line took 17 s.
 
+A route adds a little for each unit that it performs or jumps over. With facing pages, each jump may
+also take as long as a page's worth of units. 2,000 bars with 100 jumps took 5 ms at 40 bars to a page.
+In the worst cases that we tried, they took 0.6 s at 500 to a page, and 1.6 s at 1,000.
+
 ## What's proved
 
-For all material and settings, given enough memory:
+For all material, settings and routes, given enough memory:
 
 - Every unit appears once and in order, apart from marked previews.
 - No line is wider than the page, no page's lines are taller than it, and no line goes on past
@@ -87,27 +152,36 @@ For all material and settings, given enough memory:
 - A page's lines are the most even ones for its units and preview, unless all of the most even ways
   to break them are too tall for the page. Then the lines fit, but others that fit may be more even.
 - A break between facing pages never counts as a turn.
-- A turn is flagged as hurried exactly when its pause is too short, with the time that it lacks.
-- No permitted layout has fewer hurried turns. So if one has none, neither does the result.
+- Wherever the route reads on to a unit that's out of view, a page ends there with a turn. That's
+  flagged as hurried exactly when its pause is too short, with the time that it lacks. A turn that the
+  route never makes is never hurried.
+- Every jump is reported once and in order, with the pages that hold its two units. It's in view
+  exactly when those are the same page or face each other. Otherwise it's flagged as hurried exactly
+  when its pause is too short, with the time that it lacks.
+- No permitted layout has fewer hurried turns on the route, jumps included. So if one has none,
+  neither does the result.
 - No permitted layout beats the result on the tie-breaks, in the order that's given above.
   Nor would one that had blanks on the left.
 - If some layout has time for every turn, with no blank and no page but the last under
   `min_fullness`, then so does the result.
-- Only a hurried turn has a preview. It's of the very next units, and as long as fits and is allowed.
-  On the page, it comes after all of the page's own units.
+- Only a hurried turn at a page's end has a preview. It's of the very next units in print, and as long
+  as fits and is allowed. On the page, it comes after all of the page's own units.
 - `paginate` always ends, never panics, and fails only for a unit that's larger than a page. It
-  names the first such unit.
+  names the first such unit. The same goes for `paginate_route`, which otherwise fails exactly when a
+  passage has no units or goes past the material, and names the first of those.
+- `paginate` gives the same pages as `paginate_route` does for an empty route.
 
-The claims are on `paginate` in [pageturns.stet](pageturns.stet), and their terms are in
+The claims are on those two in [pageturns.stet](pageturns.stet), and their terms are in
 [rules.stet](rules.stet). [NOTES.md](NOTES.md) says how fullness and evenness are measured.
 
 ## What's only tested
 
 - That where some lines have to be uneven to fit, those above them are still the most even ones if
   there's room for that. Random pages are compared with a search through every way to break them.
-- `Span.slice`, `Page.is_blank`, the default settings, and the example above.
+- `Span.slice`, `Page.is_blank`, the default settings, and the examples above.
+- That 2,000 bars with 100 jumps take under a second in each view, on pages of an ordinary size.
 
 Small random pieces are also compared with a search through every layout, and pieces of up to 5,000
-bars with a plain planner.
+bars with a plain planner, both with routes and without.
 
 The ranges of the numbers that you pass are checked at run time, unless your program proves them.

@@ -128,3 +128,12 @@ test "a unit that's too large is reported ahead of a bad passage" {
     index: 6,
   }
 }
+
+test "the repeat in README.md is laid out as it shows" {
+  var units = List.filled(24, Unit { width: 45, height: 60 })
+  (units[9].pause, units[15].pause) = (3s, 3s)
+  settings = Settings { page_width: 180, page_height: 250, turn_time: 2s }
+  expect sketch(units, settings, [play(1, 18), play(11, 16, 3s), play(19, 24)])
+    == "1-10 / 11-24, 2 to 2 in_view, 2 to 2 in_view"
+  expect sketch(units, settings, []) == "1-16 / 17-24"
+}
