@@ -39,7 +39,7 @@
 - When the most even lines are too tall for the page, it gets lines that fit, which needn't be the
   most even of all that do. At worst that leaves one bar alone on a line.
 - There's no limit on the units that a page holds, but the planner is made for hundreds. Pages of
-  many thousands take seconds or minutes.
+  many thousands take seconds or minutes, and with many long jumps, so may pages of a thousand.
 - A preview doesn't count toward a page's fullness, and doesn't stop its turn from being hurried.
 - A unit may have no width or no height.
 

@@ -111,7 +111,7 @@ Then the two are read as one, with the last unit's own pause. An empty route goe
 - `page.after` is `:facing`, `:turn`, `:hurried_turn(missing_time)` or `:end`.
 - `page.is_blank()` says that a page has no units of its own. It may still have a preview.
 
-`paginate_route` returns a `Layout`, with those `pages` and every one of the route's `jumps`, in order.
+`paginate_route` returns a `Layout`, with those `pages` and all of the route's `jumps`, in order.
 If no unit is too large, it fails with `InvalidPassage` for the first passage that has no units or
 goes past the material. Positions in your lists, and in `pages`, count from 0.
 
@@ -138,8 +138,8 @@ We measured about 0.1 s for 100,000 bars, and 1.5 s for 100,000 words at 570 to 
 Very large pages are slow: 40,000 words on one page took 20 s, and 4,000 units on one line took 17 s.
 
 A route adds a little for each unit that it performs or jumps over. With facing pages, each jump may
-also take as long as a page's worth of units. 2,000 bars with 100 jumps took 5 ms at 40 bars to a page.
-In the worst cases that we tried, they took 0.6 s at 500 to a page, and 1.6 s at 1,000.
+also take as long as a page's worth of units. We measured 5 ms for 2,000 bars with 100 jumps, at 40
+bars to a page. The worst cases that we tried took 0.7 s at 500 to a page, and 1.9 s at 1,000.
 
 ## What's proved
 
