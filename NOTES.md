@@ -1,10 +1,10 @@
 # Notes
 
 ## Open questions about the spec
-- **Should a preview stop where the route jumps away?** It shows the next units in print, as it does
-  with no route. Its first unit is always the one that the turn leads to. But if a passage ends
-  there, the rest may not be performed next, or at all. The alternative is to cut it short, which
-  needs a rule for a turn that's made several times and goes on differently each time.
+- **Is a marked pair worth a blank page, or a page under the minimum?** Neither is among the prices
+  that the ticket offers, so the pair is parted instead. Paying with a page under the minimum would
+  break rule 2. Paying with a blank alone can't be ranked, since a blank already counts as worse than
+  such a page.
 
 ## Rules that must always hold
 1. Whatever the route, every unit appears once and in order, apart from marked previews.
@@ -20,6 +20,8 @@
    at a page's end has one if it fits. No other break does, and no jump does.
 7. My material is refused only if one of its units is larger than a page. My route is refused only if
    one of its passages has no units or goes past the material.
+8. A pair that I've marked is never parted just to save a page, or to make pages more even.
+9. If I mark nothing, I get the same answers as before there were marks.
 
 ## Other rules
 - Empty material has no pages, and the last page is never blank.
@@ -41,6 +43,7 @@
 - There's no limit on the units that a page holds, but the planner is made for hundreds. Pages of
   many thousands take seconds or minutes, and with many long jumps, so may pages of a thousand.
 - A preview doesn't count toward a page's fullness, and doesn't stop its turn from being hurried.
+- A preview shows the next units in print, even where the route jumps away.
 - A unit may have no width or no height.
 
 ### Routes
@@ -54,3 +57,12 @@
   if the route makes that turn at all. A jump's pause doesn't count toward the longest pauses.
 - The fewest jumps that need a turn, hurried or not, is the tie-break just before the fewest pages.
 - A refusal names the first bad passage, but a unit that's too large is reported ahead of it.
+
+### Marks
+- A unit may be marked as kept with the next one, and isn't by default. Several marks in a row keep a
+  longer run together. A mark on the last unit has no effect.
+- A pair is parted when its units are on different pages, even facing ones. A preview doesn't bring
+  them together. It counts once, however often the route performs it, and with a blank between or not.
+- The fewest parted pairs is the tie-break just after the fewest pages under the minimum. So a mark
+  never costs time at a turn, a blank or such a page, and a run that's too long is parted, not refused.
+- Marks are only about pages. A line may break after a marked unit, and a preview may stop on one.
