@@ -105,6 +105,12 @@ test "a preview doesn't put a unit in view" {
     == "1-3(4-4) !2s 4-7, 2 to 1 turn, 1 to 2 turn"
 }
 
+test "a preview shows the next units in print, even where the route jumps away" {
+  var units = bars(6, 0s)
+  units[1].pause = 1s
+  expect sketch(units, sheet, [play(1, 3), play(6, 6)]) == "1-2(3-4) !1s 3-6, 2 to 2 in_view"
+}
+
 test "a jump names the passage that it follows, and may land on the unit that it left" {
   expect paginate_route(bars(4, 0s), sheet, [play(1, 2), play(3, 4), play(4, 4)]).jumps
     == [Jump { passage: 1, from_page: 0, to_page: 0, kind: :in_view }]
