@@ -1,0 +1,45 @@
+// Holds material with no marks to the answers that it got before there were any. The slow models
+// can't do that, since they accept any of several layouts that tie.
+import codec
+import pageturns { Passage, Settings, Unit, View, paginate_route }
+import random
+import sha256
+
+test "unmarked pieces get the same answers as before there were marks" {
+  var rng = random.new(1), answers = sha256.Sha256.new()
+  for _ in 0..3000 {
+    settings = Settings {
+      page_width: 1 + rng.below(6),
+      page_height: 1 + rng.below(6),
+      turn_time: rng.below(5) * 1s,
+      view: View.all[rng.below(3)],
+      min_fullness: rng.below(11) * 10,
+      allows_blanks: rng.below(3) > 0,
+      max_preview: rng.below(4),
+    }
+
+    units = List.filled_by(1 + rng.below(30), _ => Unit {
+      width: rng.below(settings.page_width + 1),
+      height: rng.below(settings.page_height + 1),
+      pause: rng.below(4) * 1s,
+      ends_line: rng.below(5) == 0,
+    })
+
+    route = List.filled_by(rng.below(4), _ => {
+      start = rng.below(units.size)
+      Passage { start, end: start + 1 + rng.below(units.size - start), pause: rng.below(4) * 1s }
+    })
+
+    layout = paginate_route(units, settings, route)
+    for page in layout.pages {
+      for line in page.lines { answers.add("{line.units.end} {line.preview.end}, ") }
+      answers.add("{page.after}\n")
+    }
+
+    for jump in layout.jumps { answers.add("{jump.from_page} {jump.to_page} {jump.kind}\n") }
+  }
+
+  // This was recorded from the last version that had no marks.
+  expect codec.hex(answers.digest())
+    == "745eafba56a935d7cd5e066abb9fa6430524d6005f6b61f9cfee564fd1fc03a7"
+}
