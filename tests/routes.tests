@@ -1,43 +1,6 @@
 // Examples of routes. As in a score, bars and pages are counted from 1 here.
-import pageturns {
-  InvalidPassage, Jump, Passage, Settings, Unit, UnitTooLarge, paginate, paginate_route,
-}
-
-// A page holds four bars.
-const sheet = Settings { page_width: 10, page_height: 40, turn_time: 2s }
-const spreads = Settings { ..sheet, view: :spreads }
-const booklet = Settings { ..sheet, view: :booklet }
-
-fn bars(count: Size, pause: Duration) -> List<Unit> {
-  List.filled(count, Unit { width: 10, height: 10, pause })
-}
-
-fn play(first: Int, last: Int, pause: Duration = 0s) -> Passage {
-  Passage { start: first - 1, end: last, pause }
-}
-
-// Writes each page's bars, with _ for a blank page, ( ) around a preview, | between facing pages,
-// / for a turn, and ! and the missing time for a hurried one. Then it writes each jump.
-fn sketch(units: [Unit], settings: Settings, route: [Passage]) -> Text {
-  layout = paginate_route(units, settings, route)
-  var text = ""
-  for page in layout.pages {
-    text.add(if page.is_blank() { "_" } else { "{page.units.start + 1}-{page.units.end}" })
-    if not page.preview.is_empty() { text.add("({page.preview.start + 1}-{page.preview.end})") }
-    text.add(match page.after {
-      :facing => " | "
-      :turn => " / "
-      :hurried_turn(missing) => " !{missing} "
-      :end => ""
-    })
-  }
-
-  for jump in layout.jumps {
-    text.add(", {jump.from_page + 1} to {jump.to_page + 1} {jump.kind}")
-  }
-
-  text
-}
+import pageturns { InvalidPassage, Jump, Settings, Unit, UnitTooLarge, paginate, paginate_route }
+import ./sketches { bars, booklet, play, sheet, sketch, spreads }
 
 test "a hurried turn counts each time that it's made" {
   var units = bars(7, 0s)
