@@ -29,6 +29,10 @@ pub data Unit {
   pause: Time = 0s,
   // Whether the next unit has to start a new line, as it does after a paragraph.
   ends_line: Bool = false,
+  // Whether this unit should be on the same page as the next, as a heading should. The two are only
+  // parted if avoiding that is impossible, or would cost time at a turn, or take a blank page or
+  // one that's under `min_fullness`.
+  keeps_with_next: Bool = false,
 }
 
 // Which pages the reader sees together. Spreads are pages 1 and 2, then 3 and 4, and so on. A

@@ -180,7 +180,8 @@ test "the lines that hold only a preview are at the foot of the page" {
 test "the defaults are those that README.md gives" {
   expect sheet
     == Settings { ..sheet, view: :single, min_fullness: 50, allows_blanks: true, max_preview: 2 }
-  expect Unit { width: 1, height: 1 } == Unit { width: 1, height: 1, pause: 0s, ends_line: false }
+  expect Unit { width: 1, height: 1 }
+    == Unit { width: 1, height: 1, pause: 0s, ends_line: false, keeps_with_next: false }
 }
 
 test "the example in README.md is laid out as it shows" {

@@ -16,6 +16,7 @@ data Cost {
   missing_time: Sum = Sum {},
   blanks: Int = 0,
   underfull_pages: Int = 0,
+  parted_pairs: Int = 0,
   missing_previews: Int = 0,
   jump_turns: i128 = 0,
   pages: Int = 0,
@@ -32,6 +33,7 @@ fn Cost.is_below(self, other: Cost) -> Bool {
   if @missing_time != other.missing_time { return @missing_time.is_below(other.missing_time) }
   if @blanks != other.blanks { return @blanks < other.blanks }
   if @underfull_pages != other.underfull_pages { return @underfull_pages < other.underfull_pages }
+  if @parted_pairs != other.parted_pairs { return @parted_pairs < other.parted_pairs }
   if @missing_previews != other.missing_previews {
     return @missing_previews < other.missing_previews
   }
@@ -361,6 +363,9 @@ fn cost_with(
   if trial.end < units.size {
     if trial.is_underfull { cost.underfull_pages += 1 }
     cost.looseness = rest.looseness.plus_square_of(trial.spare_area)
+
+    // A pair that has a blank page between its units was already counted for the page before.
+    if trial.start < trial.end and units[trial.end - 1].keeps_with_next { cost.parted_pairs += 1 }
   }
 
   if side is :right and traffic.jumps.turns > 0 {

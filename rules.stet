@@ -202,6 +202,7 @@ spec data Faults {
   missing_time: Int = 0,
   blanks: Int = 0,
   underfull_pages: Int = 0,
+  parted_pairs: Int = 0,
   missing_previews: Int = 0,
   jump_turns: Int = 0,
   pages: Int = 0,
@@ -216,6 +217,7 @@ spec fn Faults.is_no_worse_than(self, other: Faults) -> Bool {
     @missing_time,
     @blanks,
     @underfull_pages,
+    @parted_pairs,
     @missing_previews,
     @jump_turns,
     @pages,
@@ -227,6 +229,7 @@ spec fn Faults.is_no_worse_than(self, other: Faults) -> Bool {
       other.missing_time,
       other.blanks,
       other.underfull_pages,
+      other.parted_pairs,
       other.missing_previews,
       other.jump_turns,
       other.pages,
@@ -241,6 +244,7 @@ spec fn Faults.plus(self, other: Faults) -> Faults {
     missing_time: @missing_time + other.missing_time,
     blanks: @blanks + other.blanks,
     underfull_pages: @underfull_pages + other.underfull_pages,
+    parted_pairs: @parted_pairs + other.parted_pairs,
     missing_previews: @missing_previews + other.missing_previews,
     jump_turns: @jump_turns + other.jump_turns,
     pages: @pages + other.pages,
@@ -272,6 +276,7 @@ spec fn page_faults(
   }
 
   is_underfull = start < end < units.size and not is_full_enough(units, settings, start, end)
+  parts_pair = 0 <= start < end < units.size and units[end - 1].keeps_with_next
   lacks_room = settings.max_preview > 0 and not fits_on_page(units, settings, start, end + 1)
   spare = settings.page_width * settings.page_height - area(units, start, end)
 
@@ -280,6 +285,7 @@ spec fn page_faults(
     missing_time: if hurried { reads * (settings.turn_time.micros() - pause) } else { 0 },
     blanks: if start == end { 1 } else { 0 },
     underfull_pages: if is_underfull { 1 } else { 0 },
+    parted_pairs: if parts_pair { 1 } else { 0 },
     missing_previews: if hurried and lacks_room { 1 } else { 0 },
     pages: 1,
     looseness: if end < units.size { spare * spare } else { 0 },

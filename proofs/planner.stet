@@ -43,6 +43,7 @@ spec fn Cost.faults(self) -> Faults {
     missing_time: @missing_time.value(),
     blanks: @blanks,
     underfull_pages: @underfull_pages,
+    parted_pairs: @parted_pairs,
     missing_previews: @missing_previews,
     jump_turns: @jump_turns,
     pages: @pages,
@@ -691,6 +692,7 @@ spec fn Cost.has_pages_at_most(self, limit: Int) -> Bool {
     and @jump_turns <= @pages * (1 << 60)
     and @blanks <= @pages
     and @underfull_pages <= @pages
+    and @parted_pairs <= @pages
     and @missing_previews <= @pages
     and @pages <= limit
     and @missing_time.high <= @pages * (1 << 65)
