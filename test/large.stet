@@ -77,4 +77,8 @@ fn main() {
     if lay_out("bars, {view}", bars[..2000], settings, route) >= 1s { panic("a part was too slow") }
     compare("repeated bars", bars[..2000], settings, route)
   }
+
+  tied = bars.map(bar => Unit { ..bar, keeps_with_next: rng.below(3) == 0 })
+  _ = lay_out("tied bars", tied, a4, with_repeats(edit rng, tied.size))
+  compare("tied bars", tied[..2000], a4, route)
 }

@@ -114,6 +114,7 @@ fn random_unit(edit rng: random.Rng, settings: Settings) -> Unit {
     height: rng.below(settings.page_height + 1),
     pause: rng.below(4) * 1s,
     ends_line: rng.below(5) == 0,
+    keeps_with_next: rng.below(4) == 0,
   }
 }
 
@@ -322,11 +323,18 @@ fn faults(units: [Unit], settings: Settings, route: [Passage], pages: [Span]) ->
       and not is_full(units[page.start..page.end], settings)
   )
 
+  parted = indexes(Span { start: 0, end: units.size }).count(
+    at => units[at].keeps_with_next
+      and at + 1 < units.size
+      and page_of(pages, at) != page_of(pages, at + 1)
+  )
+
   [
     hurried,
     missing_time,
     blanks,
     underfull,
+    parted,
     unpreviewed,
     jump_turns,
     pages.size,

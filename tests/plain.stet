@@ -1,16 +1,17 @@
 // A plain planner, for pieces that are too long to search through. It's written from README.md, and
 // calls nothing of the package's. Unlike the package, it works forward, lets a page on either side
-// be blank, charges a jump to the opening that it lands in, and uses numbers of any size.
+// be blank, charges a jump to the opening that it lands in and a parted pair to its second page,
+// and uses numbers of any size.
 import big
 import pageturns { Page, Passage, Settings, Unit }
 
 // What's wrong with some pages, in the order that README.md gives. Times are in microseconds.
 pub data Faults { amounts: List<big.Integer> }
 
-fn no_faults() -> Faults { Faults { amounts: List.filled(9, big.Integer.from_int(0)) } }
+fn no_faults() -> Faults { Faults { amounts: List.filled(10, big.Integer.from_int(0)) } }
 
 fn Faults.plus(self, other: Faults) -> Faults {
-  Faults { amounts: List.filled_by(9, at => @amounts[at].add(other.amounts[at])) }
+  Faults { amounts: List.filled_by(10, at => @amounts[at].add(other.amounts[at])) }
 }
 
 fn Faults.is_below(self, other: Faults) -> Bool {
@@ -104,7 +105,7 @@ fn jumps_into(settings: Settings, performance: Performance, start: Int, end: Int
     missing = max(settings.turn_time - jump.pause, 0s).micros()
     total.amounts[0] = total.amounts[0].add(one_if(missing > 0))
     total.amounts[1] = total.amounts[1].add(big.Integer.from_int(missing))
-    total.amounts[5] = total.amounts[5].add(one_if(true))
+    total.amounts[6] = total.amounts[6].add(one_if(true))
   }
 
   total
@@ -162,6 +163,7 @@ fn page_faults(
       ),
       one_if(start == end),
       one_if(start < end < units.size and not is_full(heights[end - start], settings)),
+      one_if(0 < start < end and units[start - 1].keeps_with_next),
       one_if(is_hurried and settings.max_preview > 0 and not has_room),
       one_if(false),
       one_if(true),

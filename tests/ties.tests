@@ -30,7 +30,9 @@ test "no layout of a whole part is better" (seed: u64) {
     Unit { width, height, pause, ends_line: rng.below(50) == 0 }
   })
 
-  expect_best(bars, settings, random_route(edit rng, bars.size, [0s, 1s, 1.5s, 2s, 5s]))
+  route = random_route(edit rng, bars.size, [0s, 1s, 1.5s, 2s, 5s])
+  expect_best(bars, settings, route)
+  expect_best(with_marks(edit rng, bars), settings, route)
 }
 
 test "no layout is better when lengths and times reach the ends of their ranges" (seed: u64) {
@@ -54,7 +56,15 @@ test "no layout is better when lengths and times reach the ends of their ranges"
     ends_line: rng.below(3) == 0,
   })
 
-  expect_best(units, settings, random_route(edit rng, units.size, times))
+  route = random_route(edit rng, units.size, times)
+  expect_best(units, settings, route)
+  expect_best(with_marks(edit rng, units), settings, route)
+}
+
+// Marks anything from a few of the units to all of them.
+fn with_marks(edit rng: random.Rng, units: [Unit]) -> List<Unit> {
+  tenths = 1 + rng.below(10)
+  units.map(unit => Unit { ..unit, keeps_with_next: rng.below(10) < tenths })
 }
 
 // Its jumps go back or forward by a few units, a page or two, or most of the material.
