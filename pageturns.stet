@@ -10,6 +10,7 @@ part route
 part rules
 part proofs/evenness
 part proofs/lines
+part proofs/marks
 part proofs/order
 part proofs/planner
 part proofs/route
@@ -317,6 +318,33 @@ pub fn paginate_route(units: [Unit], settings: Settings, route: [Passage]) -> La
     }
   }
 
+  // A reader never has more pairs parted, if a layout with fewer costs no time, blank or underfull
+  // page.
+  claim if succeeds {
+    every rival: List<Span> {
+      if is_rival(units, settings, rival)
+          and faults(units, settings, route, rival).is_no_graver_than(
+            faults(units, settings, route, result.pages.map(page => page.units))
+          ) {
+        parted_pairs(units, result.pages.map(page => page.units), units.size)
+          <= parted_pairs(units, rival, units.size)
+      }
+    }
+  }
+
+  // A reader finds every marked unit on the same page as the next, if full pages with time for
+  // every turn can do that, however many it takes.
+  claim if succeeds {
+    every rival: List<Span> {
+      if is_rival(units, settings, rival)
+          and are_all_full(units, settings, rival)
+          and hurried_turns(units, settings, route, rival) == 0
+          and keeps_all_pairs(units, rival) {
+        keeps_all_pairs(units, result.pages.map(page => page.units))
+      }
+    }
+  }
+
   if units.find_where(unit => not unit.fits_page(settings)) is some(index) {
     fail UnitTooLarge { index }
   }
@@ -350,6 +378,7 @@ pub fn paginate_route(units: [Unit], settings: Settings, route: [Passage]) -> La
   proof least_beats_all(units, settings, route, spans)
   proof flags_count_hurried_ends(units, settings, route, pages, spans)
   proof best_keeps_pages_full(units, settings, route, spans)
+  proof best_keeps_pairs(units, settings, route, spans)
   proof crossed_breaks_are_turns(units, settings, route, pages, spans)
   proof pages_are_in_order(pages, units.size)
   proof previews_come_last(units, settings, pages)

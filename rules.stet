@@ -196,6 +196,22 @@ spec fn Layout.hurried_turns(self, route: [Passage]) -> Int {
     })
 }
 
+// Whether the unit at `at` is marked, and there's a next one, but no page holds them both.
+spec fn is_parted_pair(units: [Unit], pages: [Span], at: Int) -> Bool {
+  0 <= at < units.size - 1
+    and units[at].keeps_with_next
+    and not pages.any(page => page.start <= at and at + 1 < page.end)
+}
+
+// How many of the first `count` units are parted from one that they're kept with.
+spec fn parted_pairs(units: [Unit], pages: [Span], count: Int) -> Int {
+  range_list(0, count).count(at => is_parted_pair(units, pages, at))
+}
+
+spec fn keeps_all_pairs(units: [Unit], pages: [Span]) -> Bool {
+  every at in 0..units.size { not is_parted_pair(units, pages, at) }
+}
+
 // What's wrong with some pages. Times are in microseconds.
 spec data Faults {
   hurried_turns: Int = 0,
@@ -236,6 +252,12 @@ spec fn Faults.is_no_worse_than(self, other: Faults) -> Bool {
       other.looseness,
       other.haste,
     )
+}
+
+// The same, going only by the faults that are never accepted to keep a pair together.
+spec fn Faults.is_no_graver_than(self, other: Faults) -> Bool {
+  (@hurried_turns, @missing_time, @blanks, @underfull_pages)
+    <= (other.hurried_turns, other.missing_time, other.blanks, other.underfull_pages)
 }
 
 spec fn Faults.plus(self, other: Faults) -> Faults {
