@@ -374,6 +374,7 @@ pub fn paginate_route(units: [Unit], settings: Settings, route: [Passage]) -> La
     side = settings.view.side_after(side)
   }
 
+  // This is what lets the lemmas about the spans speak of the pages.
   prove pages.map(page => page.units) == spans
   proof least_beats_all(units, settings, route, spans)
   proof flags_count_hurried_ends(units, settings, route, pages, spans)

@@ -86,7 +86,5 @@ proof fn best_keeps_pairs(units: [Unit], settings: Settings, route: [Passage], b
     faults_show_full_pages(units, settings, route, best)
     jumps_only_cost_turns(settings, route, rival, route.size)
     jumps_only_cost_turns(settings, route, best, route.size)
-    faults_count_parted_pairs(units, settings, route, best)
-    faults_count_parted_pairs(units, settings, route, rival)
   }
 }

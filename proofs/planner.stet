@@ -459,7 +459,6 @@ proof fn left_blank_is_no_better(units: [Unit], settings: Settings, route: [Pass
     }
   } by {
     if start < end < units.size {
-      prove is_line(units, settings, end, end + 1)
       prove fits_on_page(units, settings, end, end + 1)
       least_is_least(units, settings, route, :right, start, end, end)
     }
