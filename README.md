@@ -4,7 +4,7 @@ Breaks performance material into lines and pages, so that turns fall where the r
 hand. You measure the units (bars, words, the steps of a recipe) and give the pause after each. The
 package loosens pages or leaves one blank to reach a long pause. Where it can't, it flags the turn as
 hurried and previews what comes next. If you give it the order of performance, it plans for repeats
-and jumps too. It draws nothing.
+and jumps too. You can mark a unit, such as a heading, to be kept with the next. It draws nothing.
 
 ## Using it
 
@@ -79,11 +79,48 @@ after bar 16, go to page 2: in_view
 
 Without the route, the first page would end at bar 16, and the repeat would need a hurried turn back.
 
+### Keeping units together
+
+Set `keeps_with_next` on a unit that belongs on the same page as the next one, such as a heading or
+a bar that ends in a tie.
+
+```stet
+import stage/pageturns { Settings, Unit, paginate }
+
+fn main() {
+  // A recipe of eight lines, whose fourth is a heading. A page has room for four.
+  var recipe = List.filled(8, Unit { width: 100, height: 30, pause: 3s })
+  recipe[3].keeps_with_next = true
+
+  settings = Settings { page_width: 100, page_height: 120, turn_time: 2s }
+  for page in paginate(recipe, settings) {
+    Console.print("lines {page.units.start + 1} to {page.units.end}")
+  }
+}
+```
+
+```text
+lines 1 to 3
+lines 4 to 7
+lines 8 to 8
+```
+
+Without the mark there would be two pages, with the heading at the foot of the first.
+
+- Several marks in a row keep a longer run together. A mark on the last unit has no effect.
+- A pair is parted when its units are on different pages, even facing ones. A preview doesn't bring
+  them together.
+- A pair may still be parted, as it has to be in a run that's longer than a page. That isn't a
+  failure, and isn't flagged. [How it chooses](#how-it-chooses) says when it happens.
+- Marks are only about pages. A line may break after a marked unit, which may also have `ends_line`,
+  and a preview may stop on one.
+
 ### What you give
 
-A `Unit` has a `width` and a `height`, the `pause` after it (none by default), and `ends_line` if
-the next unit has to start a new line. Lengths are whole numbers below 2^32, on any scale. Include
-the space between units and between lines in them. A pause can't be negative.
+A `Unit` has a `width` and a `height`, the `pause` after it (none by default), `ends_line` if the
+next unit has to start a new line, and `keeps_with_next` if the two belong on one page. Both are off
+by default. Lengths are whole numbers below 2^32, on any scale. Include the space between units and
+between lines in them. A pause can't be negative.
 
 A `Passage` has the units from `start` up to but not including `end`, and the `pause` before the next
 passage (none by default). Passages may overlap, skip units, and start or finish anywhere. Every unit
@@ -106,7 +143,8 @@ Then the two are read as one, with the last unit's own pause. An empty route goe
 - `page.units` and `line.units` are spans of positions in your list. `span.slice(items)` picks them
   out of any list that has an item for each unit.
 - `page.preview` is the units that are shown ahead of a hurried turn, and `line.preview` is the part
-  of them on that line. Draw them after the line's own units, and mark them as a cue.
+  of them on that line. Draw them after the line's own units, and mark them as a cue. They're the
+  next units in print, even where the route jumps away.
 - `line.width` and `line.height` are the line's natural size, preview included, for you to justify.
 - `page.after` is `:facing`, `:turn`, `:hurried_turn(missing_time)` or `:end`.
 - `page.is_blank()` says that a page has no units of its own. It may still have a preview.
@@ -126,12 +164,18 @@ goes past the material. Positions in your lists, and in `pages`, count from 0.
 
 Of the layouts that the settings permit, it takes the one with the fewest hurried turns. Ties go, in
 this order, to the least missing time, the fewest blanks, the fewest pages under `min_fullness`, the
-fewest hurried turns with no room for a preview, the fewest jumps that need a turn, the fewest pages,
-the fullest and most even pages before the last, and the longest pauses.
+fewest parted pairs, the fewest hurried turns with no room for a preview, the fewest jumps that need
+a turn, the fewest pages, the fullest and most even pages before the last, and the longest pauses.
+
+So keeping a marked pair together may cost extra pages, less even ones, a turn in a shorter pause
+that's still long enough, an unhurried turn in a jump, or the room for a preview. It never costs a
+hurried turn, more missing time, a blank or a page under `min_fullness`. If too many pairs are parted,
+try lowering that.
 
 Hurried turns and missing time include jumps, and count each time that the turn is made. A page with
 no room for its preview counts once. The longest pauses are those of the unhurried turns at pages'
-ends, each counted once if the route makes it at all.
+ends, each counted once if the route makes it at all. A parted pair counts once, whether the route
+performs it many times or never.
 
 The time taken grows with the number of units, times the units on a page, times the units on a line.
 We measured about 0.1 s for 100,000 bars, and 1.5 s for 100,000 words at 570 to a page.
@@ -164,6 +208,11 @@ For all material, settings and routes, given enough memory:
   Nor would one that had blanks on the left.
 - If some layout has time for every turn, with no blank and no page but the last under
   `min_fullness`, then so does the result.
+- No permitted layout parts fewer marked pairs, unless it ranks lower on hurried turns, missing time,
+  blanks and pages under `min_fullness`. So no pair is parted just to save a page that isn't blank, or
+  to make pages more even.
+- If some layout keeps every pair together and has time for every turn, with no blank and no page but
+  the last under `min_fullness`, then the result keeps every pair together too.
 - Only a hurried turn at a page's end has a preview. It's of the very next units in print, and as long
   as fits and is allowed. On the page, it comes after all of the page's own units.
 - `paginate` always ends, never panics, and fails only for a unit that's larger than a page. It
@@ -178,10 +227,12 @@ The claims are on those two in [pageturns.stet](pageturns.stet), and their terms
 
 - That where some lines have to be uneven to fit, those above them are still the most even ones if
   there's room for that. Random pages are compared with a search through every way to break them.
+- That material with no marks gets the very same layout as before there were marks, even where
+  several tie. The answers for 3,000 random pieces are compared with a record of the old ones.
 - `Span.slice`, `Page.is_blank`, the default settings, and the examples above.
 - That 2,000 bars with 100 jumps take under a second in each view, on pages of an ordinary size.
 
 Small random pieces are also compared with a search through every layout, and pieces of up to 5,000
-bars with a plain planner, both with routes and without.
+bars with a plain planner, with and without routes and marks.
 
 The ranges of the numbers that you pass are checked at run time, unless your program proves them.

@@ -102,3 +102,10 @@ test "a parted pair counts once, even with a blank page between its units" {
   (units[2].pause, units[3].pause) = (2s, 2s)
   expect sketch(units, Settings { ..spreads, min_fullness: 75 }, []) == "1-4 | _ / 5-8 | 9-11"
 }
+
+test "the recipe in README.md is laid out as it shows" {
+  recipe = List.filled(8, Unit { width: 100, height: 30, pause: 3s })
+  settings = Settings { page_width: 100, page_height: 120, turn_time: 2s }
+  expect sketch(marked(recipe, [4]), settings, []) == "1-3 / 4-7 / 8-8"
+  expect sketch(recipe, settings, []) == "1-4 / 5-8"
+}
