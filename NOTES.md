@@ -20,7 +20,8 @@
    at a page's end has one if it fits. No other break does, and no jump does.
 7. My material is refused only if one of its units is larger than a page. My route is refused only if
    one of its passages has no units or goes past the material.
-8. A pair that I've marked is never parted just to save a page, or to make pages more even.
+8. A pair that I've marked is never parted just to save a page, or to make pages more even. Saving a
+   blank counts as more than saving a page, as it does everywhere else.
 9. If I mark nothing, I get the same answers as before there were marks.
 
 ## Other rules
