@@ -187,37 +187,52 @@ bars to a page. The worst cases that we tried took 0.7 s at 500 to a page, and 1
 
 ## What's proved
 
-For all material, settings and routes, given enough memory:
+All of this holds for any material, settings and route, given enough memory.
+
+**Pages and lines**
 
 - Every unit appears once and in order, apart from marked previews.
-- No line is wider than the page, no page's lines are taller than it, and no line goes on past
-  `ends_line`. No page is emptier than is allowed, or blank where that isn't allowed. The last page
-  is never blank, and no turn leads straight to a blank page.
-- A page's lines are the most even ones for its units and preview, unless all of the most even ways
-  to break them are too tall for the page. Then the lines fit, but others that fit may be more even.
+- No line is wider than the page or goes on past `ends_line`, and no page's lines are taller than it.
+- A page is only under `min_fullness` if it's the last, it's blank, or the next unit doesn't fit on it.
+- Only the right-hand page in `:spreads` or `:booklet` is ever blank, and only with `allows_blanks`.
+  The last page never is, and no turn leads straight to a blank page.
+- A page gets the most even lines for its units and preview, if such lines fit its height. If they
+  don't, it's only proved that its lines fit. They may be much less even than they could be, with
+  several units alone on their lines.
+
+**Turns, jumps and previews**
+
 - A break between facing pages never counts as a turn.
-- Wherever the route reads on to a unit that's out of view, a page ends there with a turn. That's
-  flagged as hurried exactly when its pause is too short, with the time that it lacks. A turn that the
-  route never makes is never hurried.
-- Every jump is reported once and in order, with the pages that hold its two units. It's in view
-  exactly when those are the same page or face each other. Otherwise it's flagged as hurried exactly
-  when its pause is too short, with the time that it lacks.
+- Wherever the route reads on to a unit that's out of view, a page ends there with a turn.
+- Every jump is reported once and in order, with the pages that it leaves and lands on. It's in view
+  exactly when those are the same page or face each other. Otherwise it's a turn.
+- A turn is flagged as hurried, with the time that it lacks, exactly when the route makes it and its
+  pause is too short.
+- Only a hurried turn at a page's end has a preview. It has as many of the next units in print as fit,
+  up to `max_preview`, which may be none. It comes after all of the page's own units.
+
+**The choice of layout**
+
+The result is only compared with *permitted* layouts, which follow the rules above on size, fullness
+and blanks. So a page can't stop short of `min_fullness` while the next unit fits on it, even to reach
+a pause or keep a marked pair together, and even if it will be under `min_fullness` anyway.
+
 - No permitted layout has fewer hurried turns on the route, jumps included. So if one has none,
   neither does the result.
-- No permitted layout beats the result on the tie-breaks, in the order that's given above.
-  Nor would one that had blanks on the left.
-- If some layout has time for every turn, with no blank and no page but the last under
-  `min_fullness`, then so does the result.
-- No permitted layout parts fewer marked pairs, unless it ranks lower on hurried turns, missing time,
-  blanks and pages under `min_fullness`. So no pair is parted just to save a page that isn't blank, or
-  to make pages more even.
-- If some layout keeps every pair together and has time for every turn, with no blank and no page but
-  the last under `min_fullness`, then the result keeps every pair together too.
-- Only a hurried turn at a page's end has a preview. It's of the very next units in print, and as long
-  as fits and is allowed. On the page, it comes after all of the page's own units.
-- `paginate` always ends, never panics, and fails only for a unit that's larger than a page. It
-  names the first such unit. The same goes for `paginate_route`, which otherwise fails exactly when a
-  passage has no units or goes past the material, and names the first of those.
+- No permitted layout beats the result on the tie-breaks in [How it chooses](#how-it-chooses).
+  Allowing blanks on the left wouldn't give a better one.
+- A marked pair is never parted just to make pages more even, or to save a page that isn't blank. If
+  a permitted layout parts fewer pairs, it's worse on something that ranks higher: hurried turns,
+  missing time, blanks or pages under `min_fullness`.
+- If some layout has no hurried turn, no blank and no page but the last under `min_fullness`, then the
+  same is true of the result. If such a layout also keeps every marked pair together, so does the
+  result.
+
+**Calls**
+
+- `paginate` and `paginate_route` always end, and never panic.
+- They fail exactly when a unit is larger than a page, or a passage has no units or goes past the
+  material. The failure names the first such unit, or if there's none, the first such passage.
 - `paginate` gives the same pages as `paginate_route` does for an empty route.
 
 The claims are on those two in [pageturns.stet](pageturns.stet), and their terms are in
@@ -235,4 +250,5 @@ The claims are on those two in [pageturns.stet](pageturns.stet), and their terms
 Small random pieces are also compared with a search through every layout, and pieces of up to 5,000
 bars with a plain planner, with and without routes and marks.
 
-The ranges of the numbers that you pass are checked at run time, unless your program proves them.
+A number that's out of range, such as a negative pause, panics in your own code, where you make the
+`Unit`, `Passage` or `Settings`. So check any that come from outside your program.
