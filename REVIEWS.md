@@ -56,3 +56,56 @@ second and third a page is 10 by 40 and each unit is 10 by 10.
 5. **Jumps are slow on facing pages that hold many units.** 20,000 words at about 500 to a page, with
    1,000 random jumps, took 6 s in spreads and 0.5 s on single pages. 2,000 units at 1,000 to a page
    and 40 to a line, with 100 long jumps, took 3.9 s, which is twice the README's worst case.
+
+## 2027-01-09, at 5612648
+
+I found no new bug. The code hasn't changed since the review above, so its bug and its five questions
+still stand. Units and pages are counted from 1, and settings that aren't given are the defaults.
+
+### What I tried
+
+I looked where that review didn't, through separate programs that added the package.
+
+- Other targets. 30,000 random pieces of up to 60 units, with routes, marks, and sizes and pauses near
+  their limits, got identical answers natively, in a development build, in JavaScript and in Wasm.
+  10,000 words with 100 repeats took under 2 s in JavaScript.
+- Known answers. 300 pieces of up to 12,000 bars were built from layouts with full lines, no hurried
+  turn, no parted pair and every repeat in view. Each result had all of those, and no blank.
+- Changing one argument, on 10,000 pieces of up to 300 units. No break moved when I scaled the sizes
+  and times, cut the route into more passages, or changed the last unit's pause and marks. Marks and
+  previews never changed the hurried turns' count or missing time. A lower minimum, a quicker turn,
+  blanks, spreads, or a taller page with no minimum never made them worse.
+- Lines on 8,000 pages of ordinary material, against a search for the most even lines that fit. Prose
+  and cue cards always got those. Where bars had mixed heights, a tenth of the pages didn't, with up to
+  2.9 times the least sum of squares. README.md allows that.
+- Shipping. `stet release` passes on a fresh clone, and `stet prove deps` passes in a caller.
+- Times. A million bars took 3.5 s, and 20,000 bars performed in a shuffled order took 0.8 s.
+
+### For the owner to decide
+
+README.md or NOTES.md allows the first six, and neither mentions the last. A turn takes 2 s. Unless a
+case says otherwise, a page is 10 by 40, each unit is 10 by 10, and there are no pauses.
+
+1. **A pause that the caller gave can be ignored without a word, so a turn is wrongly hurried.** Take
+   eight units, and a route of 1–4, a pause of 60 s, and then 5–8, as for two movements. The turn
+   after unit 4 is hurried by 2 s. The other way around, take seven units with a 9 s pause after the
+   last, and play them twice without giving the passage a pause. The jump is hurried by 2 s.
+2. **A turn with no time at all beats two that are nearly long enough.** Take eleven units, with
+   pauses of 1.9 s after units 3 and 7, and 2 s after unit 8. The pages are 1–4, 5–8 and 9–11, and the
+   first turn has no pause and no preview. Pages of 1–3, 4–7 and 8–11 would be 0.1 s short twice.
+   Likewise, of seven units, a pause of just 2 s after unit 4 beats one of 60 s after unit 3.
+3. **A rest is missed where looser lines would reach the minimum.** In the README's first example,
+   move the rest to bar 8. The first page is bars 1–15, hurried by 2 s. Bars 1–8 on three lines would
+   fill 72% of the page, but they count as 48%. With `min_fullness` at 48, the turn is in the rest.
+4. **Room is only made for one unit of a preview, even if that unit can't be seen.** Seven units get
+   pages of 1–3 and 4–7, with a preview of unit 4. Put a unit with no size after unit 4, and the first
+   page is 1–4, with only that unit as its preview. In prose with no pauses and `max_preview` at 8,
+   41 of 79 previews were one word, and one had all eight.
+5. **A jump over many pages is allowed the time of one turn.** With 40 units, going back from page 10
+   to page 1 in 2 s is a plain turn. A reader with paper couldn't make it.
+6. **Where a refrain is printed changes the time twentyfold.** Take 10,000 characters of 45 by 65, in
+   spreads of pages 1800 by 2600, and go to a refrain after every 50. That took 1.3 s with the refrain
+   at the front, and 30 s with it at the back. On single pages, the second took 1.5 s.
+7. **A module with `must not panic` can't be released if it calls the package.** Stet refuses both
+   calls, though they're proved never to panic. `claim never panics` on the caller is proved, so the
+   README could point to that.
