@@ -16,11 +16,45 @@ test "a turn that the route never makes is plain, and has no preview" {
   expect sketch(bars(7, 0s), sheet, [play(4, 7)]) == "1-3 / 4-7"
 }
 
-test "passages that follow each other are read as one" {
+test "the pause between passages that follow on is the longer of the passage's and the unit's" {
+  var units = bars(8, 0s)
+  expect sketch(units, sheet, [play(1, 4, 60s), play(5, 8)]) == "1-4 / 5-8"
+
+  units[3].pause = 3s
+  expect sketch(units, sheet, [play(1, 4, 0.5s), play(5, 8)]) == "1-4 / 5-8"
+
+  units[3].pause = 1s
+  expect sketch(units, sheet, [play(1, 4, 1.5s), play(5, 8)]) == "1-4 !500ms 5-8"
+}
+
+test "a page is loosened to put its turn between passages that follow on" {
+  expect sketch(bars(7, 0s), sheet, [play(1, 3, 5s), play(4, 7)]) == "1-3 / 4-7"
+}
+
+test "passages that follow on with no pause of their own are read as one" {
   units = bars(7, 0s)
-  route = [play(1, 3, 5s), play(4, 7)]
+  route = [play(1, 3), play(4, 7)]
   expect sketch(units, sheet, route) == "1-3(4-4) !2s 4-7"
   expect paginate_route(units, sheet, route).pages == paginate(units, sheet)
+}
+
+test "a turn that's made several times is flagged by its shortest pause" {
+  var units = bars(8, 0s)
+  units[3].pause = 0.5s
+  expect sketch(units, sheet, [play(1, 4, 60s), play(5, 8, 3s), play(1, 8)])
+    == "1-4 !1.5s 5-8, 2 to 1 turn"
+}
+
+test "a turn only counts as hurried on the times that it is" {
+  var units = bars(7, 0s)
+  units[2].pause = 1.2s
+  expect sketch(units, sheet, [play(1, 4, 60s), play(5, 7, 3s), play(1, 7)])
+    == "1-4 !2s 5-7, 2 to 1 turn"
+}
+
+test "a jump has only its passage's pause, and not its last unit's" {
+  expect sketch(bars(8, 9s), Settings { ..sheet, min_fullness: 100 }, [play(1, 8), play(1, 4)])
+    == "1-4 / 5-8, 2 to 1 hurried_turn(2s)"
 }
 
 test "pages are arranged so that a repeat needs no turn, even if there's time for one" {
