@@ -277,6 +277,16 @@ pub fn paginate_route(units: [Unit], settings: Settings, route: [Passage]) -> La
     }
   }
 
+  // A reader is never warned of a turn that some pause gave time for on every time through, and is
+  // always warned of any other.
+  claim if succeeds {
+    every number, page in result.pages {
+      (page.after is :hurried_turn(_))
+        == (is_turned(settings.view, number)
+          and is_ever_short_of_time(units, settings, route, page.units.end))
+    }
+  }
+
   // A reader is never hurried, at a page's end or in a jump, if some layout has time for every
   // turn.
   claim if succeeds {

@@ -140,6 +140,21 @@ spec fn is_hurried(units: [Unit], settings: Settings, turned: Bool, reads: Int, 
   turned and reads > 0 and 0 < end < units.size and units[end - 1].pause < settings.turn_time
 }
 
+// Whether the reader ever reads on to the unit at `end` when no pause that was given for that
+// moment is long enough for a turn.
+spec fn is_ever_short_of_time(
+  units: [Unit],
+  settings: Settings,
+  route: [Passage],
+  end: Int,
+) -> Bool {
+  0 < end < units.size
+    and units[end - 1].pause < settings.turn_time
+    and (route.size == 0 or any at in 0..route.size {
+      reads_on(route, at, end) and (end < route[at].end or route[at].pause < settings.turn_time)
+    })
+}
+
 // Whether the route jumps from the passage at `at` to the next.
 spec fn is_jump(route: [Passage], at: Int) -> Bool {
   0 <= at < route.size - 1 and route[at + 1].start != route[at].end

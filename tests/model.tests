@@ -209,13 +209,23 @@ fn opening(view: View, number: Int) -> Int {
   }
 }
 
-// How many times the unit at `end` is performed just after the one before it.
-fn times_made(route: [Passage], end: Int) -> Int {
-  if route.is_empty() { return 1 }
-  order = route.flat_map(passage => indexes(Span { start: passage.start, end: passage.end }))
-  List
-    .filled_by(order.size - 1, at => (order[at], order[at + 1]))
-    .count(step => step == (end - 1, end))
+// The pause before the unit at `end`, each time that it's performed just after the one before it.
+fn pauses_before(units: [Unit], route: [Passage], end: Int) -> List<Duration> {
+  last = units[..end].last() else return []
+  if route.is_empty() { return [last.pause] }
+
+  // Each unit that's performed, with any pause that a passage gives after it.
+  order = route.flat_map(
+    passage => indexes(Span { start: passage.start, end: passage.end })
+      .map(at => (at, if at == passage.end - 1 { passage.pause } else { 0s }))
+  )
+
+  var pauses = List<Duration>()
+  for at, (unit, pause) in order {
+    if unit == end - 1 and order.get(at + 1)?.0 == end { pauses.push(max(last.pause, pause)) }
+  }
+
+  pauses
 }
 
 fn expected_jumps(settings: Settings, route: [Passage], pages: [Span]) -> List<Jump> {
@@ -249,12 +259,8 @@ fn expected_break(
 ) -> Break {
   if end == units.size { return :end }
   if opening(settings.view, number) == opening(settings.view, number + 1) { return :facing }
-  last = units[..end].last() else return :turn
-  if last.pause >= settings.turn_time or times_made(route, end) == 0 {
-    :turn
-  } else {
-    :hurried_turn(settings.turn_time - last.pause)
-  }
+  pause = pauses_before(units, route, end).min() else return :turn
+  if pause >= settings.turn_time { :turn } else { :hurried_turn(settings.turn_time - pause) }
 }
 
 fn expected_preview(units: [Unit], settings: Settings, page: Page) -> Span {
@@ -290,17 +296,16 @@ fn all_layouts(units: [Unit], settings: Settings, pages: List<Span>) -> List<Lis
 fn faults(units: [Unit], settings: Settings, route: [Passage], pages: [Span]) -> List<Int> {
   var hurried = 0, missing_time = 0, unpreviewed = 0, looseness = 0, pauses = 0
   for number, page in pages {
-    times = times_made(route, page.end)
+    made = pauses_before(units, route, page.end)
     match expected_break(units, settings, route, number, page.end) {
-      :hurried_turn(missing) => {
-        hurried += times
-        missing_time += times * missing.seconds()
+      :hurried_turn(_) => {
+        short = made.filter(pause => pause < settings.turn_time)
+        hurried += short.size
+        missing_time += short.sum(pause => (settings.turn_time - pause).seconds())
         has_room = fits(units[page.start..page.end + 1], settings)
         if settings.max_preview > 0 and not has_room { unpreviewed += 1 }
       }
-      :turn => if units[..page.end].last() is some(last) and times > 0 {
-        pauses += last.pause.seconds()
-      }
+      :turn => if made.min() is some(shortest) { pauses += shortest.seconds() }
       :facing => {}
       :end => continue
     }

@@ -75,26 +75,32 @@ pub fn least_faults(units: [Unit], settings: Settings, route: [Passage]) -> Faul
   best else panic("there's always a layout")
 }
 
-// How often each unit is performed just after the one before it, and every other step that's taken.
-data Performance { times_made: List<Int>, jumps: List<Step> }
+// The pause before each unit, each time that it's performed just after the one before it, and every
+// other step that's taken.
+data Performance { pauses: List<List<Duration>>, jumps: List<Step> }
 data Step { from: Int, to: Int, pause: Duration }
 
 fn perform(units: [Unit], route: [Passage]) -> Performance {
-  var times_made = List.filled(units.size + 1, if route.is_empty() { 1 } else { 0 })
+  var pauses = List.filled(units.size + 1, List<Duration>())
   var jumps = List<Step>(), last: Int? = none, pause = 0s
-  for passage in route {
+  passages = if route.is_empty() { [Passage { start: 0, end: units.size }] } else { copy route }
+  for passage in passages {
     for to in passage.start..passage.end {
       if last is some(from) {
-        if to == from + 1 { times_made[to] += 1 } else { jumps.push(Step { from, to, pause }) }
+        if to == from + 1 {
+          pauses[to].push(max(units[from].pause, pause))
+        } else {
+          jumps.push(Step { from, to, pause })
+        }
       }
 
-      last = to
+      (last, pause) = (to, 0s)
     }
 
     pause = passage.pause
   }
 
-  Performance { times_made, jumps }
+  Performance { pauses, jumps }
 }
 
 // The faults of the jumps that land among these units from anywhere else.
@@ -147,20 +153,17 @@ fn page_faults(
   heights: [Int],
 ) -> Faults {
   has_room = end - start + 1 < heights.size
-  turns = performance.times_made[end]
-  is_turned = 0 < end < units.size and not faces_next(settings, number) and turns > 0
-  pause = if is_turned { units[end - 1].pause.micros() } else { 0 }
-  is_hurried = is_turned and pause < settings.turn_time.micros()
+  pauses = performance.pauses[end].filter(_ => not faces_next(settings, number))
+  short = pauses.filter(pause => pause < settings.turn_time)
+  is_hurried = not short.is_empty()
 
   var spare = i128(settings.page_width) * settings.page_height
   for unit in units[start..end] { spare -= i128(unit.width) * unit.height }
 
   Faults {
     amounts: [
-      big.Integer.from_int(if is_hurried { turns } else { 0 }),
-      big.Integer.from_i128(
-        if is_hurried { i128(turns) * (settings.turn_time.micros() - pause) } else { 0 }
-      ),
+      big.Integer.from_int(short.size),
+      big.Integer.from_i128(short.sum(pause => i128((settings.turn_time - pause).micros()))),
       one_if(start == end),
       one_if(start < end < units.size and not is_full(heights[end - start], settings)),
       one_if(0 < start < end and units[start - 1].keeps_with_next),
@@ -168,7 +171,7 @@ fn page_faults(
       one_if(false),
       one_if(true),
       big.Integer.from_i128(if end < units.size { spare } else { 0 }).pow(2),
-      big.Integer.from_int(if is_hurried { 0 } else { -pause }),
+      big.Integer.from_int(if is_hurried { 0 } else { -(pauses.min() else 0s).micros() }),
     ],
   }
 }
