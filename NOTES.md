@@ -11,9 +11,10 @@
 2. Nothing runs off the side or the foot of a page. No page but the last is emptier than I allowed,
    unless the next unit doesn't fit on it, and no layout avoids that without less time or more blanks.
 3. A break between facing pages never counts as a turn, and nor does a jump between them.
-4. Whenever my route goes on to a unit that isn't in view, I'm told of a turn there, and it's flagged
-   as hurried exactly when its pause is shorter than the time that a turn takes. A turn that my route
-   never makes is never hurried.
+4. Whenever my route goes on to a unit that isn't in view, I'm told of a turn there. A turn at a
+   page's end is flagged as hurried exactly when, on some time through, the longest pause that I gave
+   for that moment is too short. So one that my route never makes is never hurried. A jump's turn is
+   flagged exactly when its passage's pause is too short.
 5. If the fullness that I allow permits a layout with time for every turn on my route, jumps
    included, I get no hurried turns.
 6. A preview shows just what comes next in print, after all of the page's own units. A hurried turn
@@ -22,7 +23,8 @@
    one of its passages has no units or goes past the material.
 8. A pair that I've marked is never parted just to save a page, or to make pages more even. Saving a
    blank counts as more than saving a page, as it does everywhere else.
-9. If I mark nothing, I get the same answers as before there were marks.
+9. If I mark nothing, I get the same answers as before there were marks, except where a passage's
+   pause now counts.
 
 ## Other rules
 - Empty material has no pages, and the last page is never blank.
@@ -49,13 +51,15 @@
 
 ### Routes
 - No route, or an empty one, means straight through.
-- A passage that starts just after the previous one's last unit is read on into, with that unit's own
-  pause. Going to any other is a jump, with the pause of the passage that it leaves.
+- A passage that starts just after the previous one's last unit is read on into, with the longer of
+  that unit's pause and the previous passage's. Going to any other is a jump, which has only the pause
+  of the passage that it leaves.
 - A jump is in view if its two units are on the same page or on facing pages, not counting previews.
   Any other is one turn, however many pages it crosses. Opening the pages at the start is free.
-- Hurried turns and missing time include jumps, and count each time that the turn is made. A page
-  with no room for its preview counts once. So does the pause of an unhurried turn at a page's end,
-  if the route makes that turn at all. A jump's pause doesn't count toward the longest pauses.
+- Hurried turns and missing time include jumps, and count each time that the turn is made, by the
+  pause that it has then. A page's flag and preview go by the shortest of those pauses.
+- A page with no room for its preview counts once. So does the shortest pause of a turn at a page's
+  end that's made but never hurried. A jump's pause doesn't count toward the longest pauses.
 - The fewest jumps that need a turn, hurried or not, is the tie-break just before the fewest pages.
 - A refusal names the first bad passage, but a unit that's too large is reported ahead of it.
 

@@ -125,7 +125,12 @@ between lines in them. A pause can't be negative.
 A `Passage` has the units from `start` up to but not including `end`, and the `pause` before the next
 passage (none by default). Passages may overlap, skip units, and start or finish anywhere. Every unit
 is still printed once, in order. Going to the next passage is a jump, unless that one starts at `end`.
-Then the two are read as one, with the last unit's own pause. An empty route goes straight through.
+Then the reader goes straight on, with the longer of the passage's pause and its last unit's. An empty
+route goes straight through.
+
+**A jump has only its passage's pause.** The last unit's isn't used, since it may come from a rest in
+the next bar in print. If the reader has that pause before the jump too, give it again on the passage,
+as the example does for bar 16.
 
 | Setting | Default | Meaning |
 |-|-|-|
@@ -146,7 +151,8 @@ Then the two are read as one, with the last unit's own pause. An empty route goe
   of them on that line. Draw them after the line's own units, and mark them as a cue. They're the
   next units in print, even where the route jumps away.
 - `line.width` and `line.height` are the line's natural size, preview included, for you to justify.
-- `page.after` is `:facing`, `:turn`, `:hurried_turn(missing_time)` or `:end`.
+- `page.after` is `:facing`, `:turn`, `:hurried_turn(missing_time)` or `:end`. If the route makes
+  the turn several times, this and the preview go by the shortest of its pauses.
 - `page.is_blank()` says that a page has no units of its own. It may still have a preview.
 
 `paginate_route` returns a `Layout`, with those `pages` and all of the route's `jumps`, in order.
@@ -172,10 +178,10 @@ that's still long enough, an unhurried turn in a jump, or the room for a preview
 hurried turn, more missing time, a blank or a page under `min_fullness`. If too many pairs are parted,
 try lowering that.
 
-Hurried turns and missing time include jumps, and count each time that the turn is made. A page with
-no room for its preview counts once. The longest pauses are those of the unhurried turns at pages'
-ends, each counted once if the route makes it at all. A parted pair counts once, whether the route
-performs it many times or never.
+Hurried turns and missing time include jumps, and count each time that the turn is made, by the pause
+that it has then. A page with no room for its preview counts once. The longest pauses are those of the
+unhurried turns at pages' ends. Each counts once, by its shortest pause, if the route makes it at all.
+A parted pair counts once, whether the route performs it many times or never.
 
 The time taken grows with the number of units, times the units on a page, times the units on a line.
 We measured about 0.1 s for 100,000 bars, and 1.5 s for 100,000 words at 570 to a page.
@@ -206,8 +212,10 @@ All of this holds for any material, settings and route, given enough memory.
 - Wherever the route reads on to a unit that's out of view, a page ends there with a turn.
 - Every jump is reported once and in order, with the pages that it leaves and lands on. It's in view
   exactly when those are the same page or face each other. Otherwise it's a turn.
-- A turn is flagged as hurried, with the time that it lacks, exactly when the route makes it and its
-  pause is too short.
+- A turn at a page's end is flagged as hurried exactly when, on some time through, the longest pause
+  that you gave for that moment is too short. The flag has the most time that it ever lacks.
+- A jump's turn is flagged as hurried, with the time that it lacks, exactly when its passage's pause
+  is too short.
 - Only a hurried turn at a page's end has a preview. It has as many of the next units in print as fit,
   up to `max_preview`, which may be none. It comes after all of the page's own units.
 
@@ -243,7 +251,8 @@ The claims are on those two in [pageturns.stet](pageturns.stet), and their terms
 - That where some lines have to be uneven to fit, those above them are still the most even ones if
   there's room for that. Random pages are compared with a search through every way to break them.
 - That material with no marks gets the very same layout as before there were marks, even where
-  several tie. The answers for 3,000 random pieces are compared with a record of the old ones.
+  several tie. The answers for 3,000 random pieces are compared with a record of the old ones. That
+  leaves out a passage's pause that's longer than its last unit's, where the next passage follows on.
 - `Span.slice`, `Page.is_blank`, the default settings, and the examples above.
 - That 2,000 bars with 100 jumps take under a second in each view, on pages of an ordinary size.
 

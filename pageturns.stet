@@ -62,8 +62,8 @@ pub data Settings {
 pub data Passage {
   start: Size,
   end: Size,
-  // How long the reader has a free hand before the next passage. It's ignored if there's none, or
-  // if that one starts at `end`, where the last unit's own pause applies.
+  // How long the reader has a free hand before the next passage. If that one starts at `end`, the
+  // last unit's own pause applies if it's longer. A jump has only this one.
   pause: Time = 0s,
 }
 
@@ -90,7 +90,7 @@ pub data Line {
 }
 
 // What follows a page. After `facing` the next page is already in view. A hurried turn holds the
-// time that its pause is short by. A turn that the route never makes is a plain `turn`.
+// time that its shortest pause lacks. A turn that the route never makes is a plain `turn`.
 pub type Break = facing | turn | hurried_turn(Duration) | end
 
 pub data Page {
@@ -154,7 +154,12 @@ pub fn paginate(units: [Unit], settings: Settings) -> List<Page> fails UnitTooLa
   // With no route, every turn is made once.
   claim if succeeds {
     every number, page in result {
-      page.is_flagged_truly(units, settings, is_turned(settings.view, number), reads: 1)
+      page.is_flagged_truly(
+        units,
+        settings,
+        is_turned(settings.view, number),
+        shortest_pause(units, [], page.units.end),
+      )
     }
   }
 
@@ -162,13 +167,8 @@ pub fn paginate(units: [Unit], settings: Settings) -> List<Page> fails UnitTooLa
     every rival: List<Span> {
       if is_rival(units, settings, rival) {
         result.count(page => page.after is :hurried_turn(_)) <= range_list(0, rival.size).count(
-          number => is_hurried(
-            units,
-            settings,
-            is_turned(settings.view, number),
-            reads: 1,
-            end: rival[number].end,
-          )
+          number => is_turned(settings.view, number)
+            and is_ever_short_of_time(units, settings, [], rival[number].end)
         )
       }
     }
@@ -178,6 +178,7 @@ pub fn paginate(units: [Unit], settings: Settings) -> List<Page> fails UnitTooLa
     panic("an empty route has no passage to refuse")
   }
 
+  proof turns_are_made_once(units, settings)
   layout.pages
 }
 
@@ -207,7 +208,7 @@ pub fn paginate_route(units: [Unit], settings: Settings, route: [Passage]) -> La
           units,
           settings,
           is_turned(settings.view, number),
-          times_read(route, page.units.end),
+          shortest_pause(units, route, page.units.end),
         )
         and page.has_right_preview(units, settings)
     }
@@ -266,7 +267,7 @@ pub fn paginate_route(units: [Unit], settings: Settings, route: [Passage]) -> La
             and are_parted(settings.view, result.pages.map(page => page.units), unit - 1, unit) {
           result.pages.any(
             page => page.units.end == unit
-              and if units[unit - 1].pause < settings.turn_time {
+              and if is_ever_short_of_time(units, settings, route, unit) {
                 page.after is :hurried_turn(_)
               } else {
                 page.after is :turn
@@ -302,7 +303,7 @@ pub fn paginate_route(units: [Unit], settings: Settings, route: [Passage]) -> La
   claim if succeeds {
     every rival: List<Span> {
       if is_rival(units, settings, rival) {
-        result.hurried_turns(route) <= hurried_turns(units, settings, route, rival)
+        result.hurried_turns(units, settings, route) <= hurried_turns(units, settings, route, rival)
       }
     }
   }
@@ -363,7 +364,7 @@ pub fn paginate_route(units: [Unit], settings: Settings, route: [Passage]) -> La
     fail InvalidPassage { index }
   }
 
-  reads = count_reads(units, route)
+  reads = count_reads(units, settings, route)
   spans = choose_pages(units, settings, route, reads)
   var pages = List<Page>(), side = settings.view.first_side()
   for at, span in spans {
@@ -374,13 +375,13 @@ pub fn paginate_route(units: [Unit], settings: Settings, route: [Passage]) -> La
           units,
           settings,
           is_turned(settings.view, number),
-          times_read(route, page.units.end),
+          shortest_pause(units, route, page.units.end),
         )
         and page.has_right_preview(units, settings)
         and page.is_even(units, settings)
     }
 
-    pages.push(set_page(units, settings, side, span.start, span.end, reads[span.end]))
+    pages.push(set_page(units, settings, side, span.start, span.end, reads[span.end].shortest))
     side = settings.view.side_after(side)
   }
 
@@ -428,16 +429,16 @@ fn set_page(
   side: Side,
   start: Size,
   end: Size,
-  reads: Size,
+  pause: Time?,
 ) -> Page {
   proved require is_allowed_page(units, settings, side is :right, start, end)
   claim result.units.start == start and result.units.end == end
   claim result.is_well_set(units, settings)
-  claim result.is_flagged_truly(units, settings, side is :right, reads)
+  claim result.is_flagged_truly(units, settings, side is :right, pause)
   claim result.has_right_preview(units, settings)
   claim result.is_even(units, settings)
 
-  after = break_at(units, settings, side, end, reads)
+  after = break_at(units, settings, side, end, pause)
   heights = least_heights(units, settings, start)
   longest_end = start + heights.size - 1
   preview_size = if after is :hurried_turn(_) {
@@ -459,14 +460,13 @@ fn set_page(
   Page { units: Span { start, end }, preview, lines, after }
 }
 
-// What follows a page that ends just before the unit at `end`, where the route reads on that many
-// times.
-fn break_at(units: [Unit], settings: Settings, side: Side, end: Size, reads: Size) -> Break {
+// What follows a page that ends just before the unit at `end`, given the shortest pause that the
+// route has there.
+fn break_at(units: [Unit], settings: Settings, side: Side, end: Size, shortest: Time?) -> Break {
   if end == units.size { return :end }
   if side is :left { return :facing }
 
-  // A blank first page is turned before the performance begins.
-  if end == 0 or reads == 0 { return :turn }
-  pause = units[end - 1].pause
+  // The route never makes this turn. A blank first page is turned before the performance begins.
+  pause = shortest else return :turn
   if pause < settings.turn_time { :hurried_turn(settings.turn_time - pause) } else { :turn }
 }

@@ -82,9 +82,9 @@ fn Plans.on(self, side: Side) -> Plan {
 data Trial { start: Size, end: Size, spare_area: u64, is_underfull: Bool, has_room_for_more: Bool }
 
 // Returns the units of each page of the best layout.
-fn choose_pages(units: [Unit], settings: Settings, route: [Passage], reads: [Size]) -> List<Span> {
+fn choose_pages(units: [Unit], settings: Settings, route: [Passage], reads: [Reads]) -> List<Span> {
   proved require units.all(unit => unit.fits_page(settings)) and is_route(units, route)
-  proved require are_counted(units, route, reads)
+  proved require are_counted(units, settings, route, reads)
   claim is_layout(units, settings, result)
   claim faults(units, settings, route, result)
     == least_faults(units, settings, route, settings.view.first_side(), 0, 0)
@@ -125,14 +125,14 @@ fn choose_pages(units: [Unit], settings: Settings, route: [Passage], reads: [Siz
 }
 
 // Returns the plans from each unit, and empty ones for the end of the material.
-fn plan_pages(units: [Unit], settings: Settings, route: [Passage], reads: [Size]) -> List<Plans> {
+fn plan_pages(units: [Unit], settings: Settings, route: [Passage], reads: [Reads]) -> List<Plans> {
   proved require units.all(unit => unit.fits_page(settings)) and is_route(units, route)
-  proved require are_counted(units, route, reads)
+  proved require are_counted(units, settings, route, reads)
   claim are_openings_best(units, settings, route, result, 0)
   claim units.size == 0 or is_least(units, settings, route, :right, 0, 0, result[0].right)
 
   leaps = leaps_from_each_unit(units, route)
-  var traffic = reads.map(count => Traffic { reads: count })
+  var traffic = reads.map(each => Traffic { reads: each })
   done = Plan { end: units.size, next_end: units.size, cost: Cost {} }
   var plans = List.filled(units.size + 1, Plans { left: done, right: done })
   for start in reverse 0..units.size {
@@ -211,7 +211,7 @@ fn charge_leaps(
             .plus(if start < index < end { jump_faults(settings, leap.pause) } else { Faults {} })
       }
 
-      traffic[end].jumps = traffic[end].jumps.plus_jump(settings, leap.pause)
+      traffic[end].jumps = traffic[end].jumps.plus_turn(settings, leap.pause)
       plans[end].is_stale = true
     }
   }
@@ -350,7 +350,7 @@ fn cost_with(
 ) -> Cost {
   proved require trial.is_measured(units, settings) and rest.has_pages_at_most(1 << 60)
   claim result.faults()
-    == page_faults(units, settings, side is :right, traffic.reads, trial.start, trial.end)
+    == page_faults(units, settings, side is :right, traffic.reads.faults(), trial.start, trial.end)
       .plus(if side is :right { traffic.jumps.faults() } else { Faults {} })
       .plus(rest.faults())
   claim result.has_pages_at_most(rest.pages + 1)
@@ -374,15 +374,15 @@ fn cost_with(
     cost.missing_time = cost.missing_time.plus(traffic.jumps.missing_time)
   }
 
-  reads = traffic.reads
-  match break_at(units, settings, side, trial.end, reads) {
-    :turn => if trial.end > 0 and reads > 0 { cost.haste -= units[trial.end - 1].pause.micros() }
-    :hurried_turn(missing) => {
-      cost.hurried_turns += reads
-      cost.missing_time = cost.missing_time.plus(i128(reads) * missing.micros())
+  if side is :right and trial.end < units.size {
+    reads = traffic.reads
+    if reads.cost.hurried_turns > 0 {
+      cost.hurried_turns += reads.cost.hurried_turns
+      cost.missing_time = cost.missing_time.plus(reads.cost.missing_time)
       if settings.max_preview > 0 and not trial.has_room_for_more { cost.missing_previews += 1 }
+    } else if reads.shortest is some(pause) {
+      cost.haste -= pause.micros()
     }
-    :facing | :end => {}
   }
 
   cost

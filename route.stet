@@ -4,47 +4,74 @@ part of pageturns
 
 fn Passage.fits(self, units: [Unit]) -> Bool { @start < @end <= units.size }
 
-// How many times the route reads on into each unit from the one before it. There's also an entry
-// for the end of the material.
-fn count_reads(units: [Unit], route: [Passage]) -> List<Size> {
-  proved require is_route(units, route)
-  claim result.size == units.size + 1
-  claim every end, reads in result { reads == times_read(route, end) }
-
-  if route.is_empty() { return List.filled(units.size + 1, 1) }
-  var reads = List<Size>.filled(units.size + 1, 0)
-  for at, passage in route {
-    invariant every end, count in reads {
-      count == range_list(0, at).count(each => reads_on(route, each, end))
-    }
-
-    for end in passage.start + 1..passage.end { reads[end] += 1 }
-
-    if route.get(at + 1)?.start == passage.end { reads[passage.end] += 1 }
-  }
-
-  reads
-}
-
-// What some jumps cost if they all need a turn. The time is in microseconds.
-data JumpCost { turns: Size = 0, hurried_turns: Size = 0, missing_time: i128 = 0 }
+// What it costs to make some turns. The time is in microseconds.
+data TurnCost { turns: Size = 0, hurried_turns: Size = 0, missing_time: i128 = 0 }
   where hurried_turns <= turns and 0 <= missing_time <= i128(turns) * (1 << 60)
 
-fn JumpCost.plus_jump(self, settings: Settings, pause: Time) -> JumpCost {
+fn TurnCost.plus_turn(self, settings: Settings, pause: Time) -> TurnCost {
   proved require @turns < 1 << 56
   claim result.faults() == @faults().plus(jump_faults(settings, pause))
 
-  if pause >= settings.turn_time { return JumpCost { ..self, turns: @turns + 1 } }
-  JumpCost {
+  if pause >= settings.turn_time { return TurnCost { ..self, turns: @turns + 1 } }
+  TurnCost {
     turns: @turns + 1,
     hurried_turns: @hurried_turns + 1,
     missing_time: @missing_time + (settings.turn_time - pause).micros(),
   }
 }
 
+// The times that the route reads on into some unit from the one before it: what they cost if each
+// needs a turn, and the shortest of their pauses.
+data Reads { cost: TurnCost = TurnCost {}, shortest: Time? = none }
+
+fn Reads.plus_read(self, settings: Settings, pause: Time) -> Reads {
+  proved require @cost.turns < 1 << 56
+  claim every pauses: List<Time> {
+    if @are_of(settings, pauses) { result.are_of(settings, pauses + [pause]) }
+  }
+
+  Reads { cost: @cost.plus_turn(settings, pause), shortest: min(@shortest else pause, pause) }
+}
+
+// Returns the reads into each unit, and an entry for the end of the material.
+fn count_reads(units: [Unit], settings: Settings, route: [Passage]) -> List<Reads> {
+  proved require is_route(units, route)
+  claim are_counted(units, settings, route, result)
+
+  var reads = List.filled(units.size + 1, Reads {})
+  if route.is_empty() {
+    for end in 1..units.size {
+      invariant every at, each in reads {
+        each.are_of(settings, if at < end { pauses_at(units, route, at) } else { [] })
+      }
+
+      reads[end] = reads[end].plus_read(settings, units[end - 1].pause)
+    }
+
+    return reads
+  }
+
+  for at, passage in route {
+    invariant are_counted_up_to(units, settings, route, reads, at, 0)
+
+    for end in passage.start + 1..passage.end {
+      invariant are_counted_up_to(units, settings, route, reads, at, end)
+
+      reads[end] = reads[end].plus_read(settings, units[end - 1].pause)
+    }
+
+    end = passage.end
+    if route.get(at + 1)?.start == end {
+      reads[end] = reads[end].plus_read(settings, max(units[end - 1].pause, passage.pause))
+    }
+  }
+
+  reads
+}
+
 // What goes through the break before some unit: the times that the route reads on, and the jumps
 // that would be charged to a turn there.
-data Traffic { reads: Size, jumps: JumpCost = JumpCost {} }
+data Traffic { reads: Reads, jumps: TurnCost = TurnCost {} }
 
 // A jump as the planner sees it, from its earlier unit to its `last`, whichever way it's made.
 data Leap { last: Size, pause: Time }

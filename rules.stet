@@ -128,16 +128,50 @@ spec fn reads_on(route: [Passage], at: Int, end: Int) -> Bool {
     or (end == route[at].end and at + 1 < route.size and route[at + 1].start == end)
 }
 
-// How many times the route reads on through a break at `end`.
-spec fn times_read(route: [Passage], end: Int) -> Int {
-  if route.size == 0 { return 1 }
-  range_list(0, route.size).count(at => reads_on(route, at, end))
+// The pause that the reader has, each time that the route reads on through a break at `end`.
+spec fn pauses_at(units: [Unit], route: [Passage], end: Int) -> [Time] {
+  opaque
+
+  if not (0 < end < units.size) { return [] }
+  if route.size == 0 { return [units[end - 1].pause] }
+  pauses_in(route, end, units[end - 1].pause, route.size)
 }
 
-// Whether a page that ends at `end` is turned during the performance, without enough time. The
-// route reads on from there `reads` times.
-spec fn is_hurried(units: [Unit], settings: Settings, turned: Bool, reads: Int, end: Int) -> Bool {
-  turned and reads > 0 and 0 < end < units.size and units[end - 1].pause < settings.turn_time
+// Those in the first `count` passages, where `own` is the pause of the unit before the break.
+spec fn pauses_in(route: [Passage], end: Int, own: Time, count: Int) -> [Time] {
+  decreases count
+  claim result.size <= max(count, 0)
+
+  if count <= 0 { return [] }
+  at = count - 1
+  earlier = pauses_in(route, end, own, at)
+  if not reads_on(route, at, end) { return earlier }
+  earlier + [if end == route[at].end { max(own, route[at].pause) } else { own }]
+}
+
+spec fn shortest_of(pauses: [Time]) -> Time? {
+  claim (result is none) == (pauses.size == 0)
+  claim if result is some(shortest) {
+    pauses.has(shortest) and every pause in pauses { shortest <= pause }
+  }
+
+  last = pauses.last() else return none
+  min(shortest_of(pauses[..pauses.size - 1]) else last, last)
+}
+
+spec fn shortest_pause(units: [Unit], route: [Passage], end: Int) -> Time? {
+  shortest_of(pauses_at(units, route, end))
+}
+
+// How many of the times that the route reads on through `end` are too short for a turn.
+spec fn times_hurried(units: [Unit], settings: Settings, route: [Passage], end: Int) -> Int {
+  pauses_at(units, route, end).count(pause => pause < settings.turn_time)
+}
+
+// Whether a page is ever turned without enough time. It has no shortest pause if the route never
+// reads on from it.
+spec fn is_hurried(settings: Settings, turned: Bool, shortest: Time?) -> Bool {
+  turned and shortest is some(pause) and pause < settings.turn_time
 }
 
 // Whether the reader ever reads on to the unit at `end` when no pause that was given for that
@@ -191,10 +225,8 @@ spec fn hurried_page_ends(
   pages: [Span],
 ) -> Int {
   range_list(0, pages.size).sum(number => {
-    end = pages[number].end
-    reads = times_read(route, end)
-    if is_hurried(units, settings, is_turned(settings.view, number), reads, end) {
-      reads
+    if is_turned(settings.view, number) {
+      times_hurried(units, settings, route, pages[number].end)
     } else {
       0
     }
@@ -202,10 +234,10 @@ spec fn hurried_page_ends(
 }
 
 // The same count, going by what the layout flags.
-spec fn Layout.hurried_turns(self, route: [Passage]) -> Int {
+spec fn Layout.hurried_turns(self, units: [Unit], settings: Settings, route: [Passage]) -> Int {
   @jumps.count(jump => jump.kind is :hurried_turn(_))
     + @pages.sum(page => if page.after is :hurried_turn(_) {
-      times_read(route, page.units.end)
+      times_hurried(units, settings, route, page.units.end)
     } else {
       0
     })
@@ -295,38 +327,50 @@ spec fn area(units: [Unit], start: Int, end: Int) -> Int {
   units[start..end].sum(unit => unit.width * unit.height)
 }
 
+// The faults of a turn at a page's end that's made once in each of these pauses.
+spec fn turn_faults(settings: Settings, pauses: [Time]) -> Faults {
+  opaque
+
+  hurried_turns = pauses.count(pause => pause < settings.turn_time)
+
+  Faults {
+    hurried_turns,
+    missing_time: pauses.sum(pause => max(settings.turn_time.micros() - pause.micros(), 0)),
+    haste: if hurried_turns == 0 and shortest_of(pauses) is some(pause) {
+      -pause.micros()
+    } else {
+      0
+    },
+  }
+}
+
+// The faults of a page, where `turn` is what it would cost to turn it.
 spec fn page_faults(
   units: [Unit],
   settings: Settings,
   turned: Bool,
-  reads: Int,
+  turn: Faults,
   start: Int,
   end: Int,
 ) -> Faults {
   opaque
 
-  hurried = is_hurried(units, settings, turned, reads, end)
-  pause = if turned and reads > 0 and 0 < end < units.size {
-    units[end - 1].pause.micros()
-  } else {
-    0
-  }
-
+  made = if turned and end < units.size { turn } else { Faults {} }
   is_underfull = start < end < units.size and not is_full_enough(units, settings, start, end)
   parts_pair = 0 <= start < end < units.size and units[end - 1].keeps_with_next
   lacks_room = settings.max_preview > 0 and not fits_on_page(units, settings, start, end + 1)
   spare = settings.page_width * settings.page_height - area(units, start, end)
 
   Faults {
-    hurried_turns: if hurried { reads } else { 0 },
-    missing_time: if hurried { reads * (settings.turn_time.micros() - pause) } else { 0 },
+    hurried_turns: made.hurried_turns,
+    missing_time: made.missing_time,
     blanks: if start == end { 1 } else { 0 },
     underfull_pages: if is_underfull { 1 } else { 0 },
     parted_pairs: if parts_pair { 1 } else { 0 },
-    missing_previews: if hurried and lacks_room { 1 } else { 0 },
+    missing_previews: if made.hurried_turns > 0 and lacks_room { 1 } else { 0 },
     pages: 1,
     looseness: if end < units.size { spare * spare } else { 0 },
-    haste: if hurried { 0 } else { -pause },
+    haste: made.haste,
   }
 }
 
@@ -343,7 +387,7 @@ spec fn faults_of_pages(
       units,
       settings,
       is_turned(settings.view, number),
-      times_read(route, last.end),
+      turn_faults(settings, pauses_at(units, route, last.end)),
       last.start,
       last.end,
     )
@@ -377,15 +421,17 @@ spec fn Page.is_flagged_truly(
   units: [Unit],
   settings: Settings,
   turned: Bool,
-  reads: Int,
+  shortest: Time?,
 ) -> Bool {
   end = @units.end
   match @after {
     :end => end == units.size
     :facing => end < units.size and not turned
-    :turn => end < units.size and turned and not is_hurried(units, settings, turned, reads, end)
-    :hurried_turn(missing) => is_hurried(units, settings, turned, reads, end)
-      and missing == settings.turn_time - units[end - 1].pause
+    :turn => end < units.size and turned and not is_hurried(settings, turned, shortest)
+    :hurried_turn(missing) => end < units.size
+      and is_hurried(settings, turned, shortest)
+      and shortest is some(pause)
+      and missing == settings.turn_time - pause
   }
 }
 

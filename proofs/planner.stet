@@ -52,7 +52,7 @@ spec fn Cost.faults(self) -> Faults {
   }
 }
 
-spec fn JumpCost.faults(self) -> Faults {
+spec fn TurnCost.faults(self) -> Faults {
   Faults { hurried_turns: @hurried_turns, missing_time: @missing_time, jump_turns: @turns }
 }
 
@@ -67,7 +67,7 @@ spec fn faults_from(
   end: Int,
 ) -> Faults {
   if not (0 <= end < plans.size and end < traffic.size) { return Faults {} }
-  page_faults(units, settings, side is :right, traffic[end].reads, start, end)
+  page_faults(units, settings, side is :right, traffic[end].reads.faults(), start, end)
     .plus(if side is :right { traffic[end].jumps.faults() } else { Faults {} })
     .plus(plans[end].on(settings.view.side_after(side)).cost.faults())
 }
@@ -106,13 +106,21 @@ spec fn step_faults(
   start: Int,
   end: Int,
 ) -> Faults {
-  page_faults(units, settings, side is :right, times_read(route, end), start, end).plus(
-    if side is :right {
-      charged_faults(settings, route, opened, end, route.size)
-    } else {
-      Faults {}
-    }
+  page_faults(
+    units,
+    settings,
+    side is :right,
+    turn_faults(settings, pauses_at(units, route, end)),
+    start,
+    end,
   )
+    .plus(
+      if side is :right {
+        charged_faults(settings, route, opened, end, route.size)
+      } else {
+        Faults {}
+      }
+    )
 }
 
 // The least faults of any pages from `start` on, if the first is in an opening that starts at
@@ -580,18 +588,19 @@ proof fn flags_count_hurried_ends(
       units,
       settings,
       is_turned(settings.view, number),
-      times_read(route, page.units.end),
+      shortest_pause(units, route, page.units.end),
     )
   }
 
   decreases pages.size
   claim pages.sum(page => if page.after is :hurried_turn(_) {
-    times_read(route, page.units.end)
+    times_hurried(units, settings, route, page.units.end)
   } else {
     0
   }) == hurried_page_ends(units, settings, route, spans)
 
-  if pages.size > 0 {
+  if pages.last() is some(last) {
+    shortest_pause_decides(units, settings, route, last.units.end)
     flags_count_hurried_ends(
       units,
       settings,
@@ -614,12 +623,12 @@ proof fn no_count_means_no_flags(
       units,
       settings,
       is_turned(settings.view, number),
-      times_read(route, page.units.end),
+      shortest_pause(units, route, page.units.end),
     )
   }
 
   spec at_ends = pages.sum(page => if page.after is :hurried_turn(_) {
-    times_read(route, page.units.end)
+    times_hurried(units, settings, route, page.units.end)
   } else {
     0
   })
@@ -628,6 +637,12 @@ proof fn no_count_means_no_flags(
   claim if at_ends + in_jumps <= 0 {
     not pages.any(page => page.after is :hurried_turn(_))
       and not jumps.any(jump => jump.kind is :hurried_turn(_))
+  }
+
+  prove every page in pages {
+    if page.after is :hurried_turn(_) { times_hurried(units, settings, route, page.units.end) > 0 }
+  } by {
+    shortest_pause_decides(units, settings, route, page.units.end)
   }
 }
 

@@ -2,8 +2,78 @@
 
 part of pageturns
 
-spec fn are_counted(units: [Unit], route: [Passage], reads: [Size]) -> Bool {
-  reads.size == units.size + 1 and every end, count in reads { count == times_read(route, end) }
+// Whether these are the totals for reading on once in each of the pauses.
+spec fn Reads.are_of(self, settings: Settings, pauses: [Time]) -> Bool {
+  @cost.turns == pauses.size
+    and @cost.hurried_turns == turn_faults(settings, pauses).hurried_turns
+    and @cost.missing_time == turn_faults(settings, pauses).missing_time
+    and @shortest == shortest_of(pauses)
+}
+
+// The faults that the planner charges to a turn for these reads.
+spec fn Reads.faults(self) -> Faults {
+  if @cost.hurried_turns == 0 { return Faults { haste: -(@shortest else 0s).micros() } }
+  Faults { hurried_turns: @cost.hurried_turns, missing_time: @cost.missing_time }
+}
+
+spec fn are_counted(units: [Unit], settings: Settings, route: [Passage], reads: [Reads]) -> Bool {
+  reads.size == units.size + 1
+    and every end, each in reads { each.are_of(settings, pauses_at(units, route, end)) }
+}
+
+// The same, for the first `count` passages, and for the next one's reads before the unit at `next`.
+spec fn are_counted_up_to(
+  units: [Unit],
+  settings: Settings,
+  route: [Passage],
+  reads: [Reads],
+  count: Int,
+  next: Int,
+) -> Bool {
+  reads.size == units.size + 1 and every end, each in reads {
+    each.are_of(
+      settings,
+      if 0 < end < units.size {
+        pauses_in(route, end, units[end - 1].pause, if end < next { count + 1 } else { count })
+      } else {
+        []
+      },
+    )
+  }
+}
+
+proof fn short_pauses_are_found(
+  settings: Settings,
+  route: [Passage],
+  end: Int,
+  own: Time,
+  count: Int,
+) {
+  decreases count
+  claim is_hurried(settings, true, shortest_of(pauses_in(route, end, own, count)))
+    == (own < settings.turn_time and any at in 0..count {
+      reads_on(route, at, end) and (end < route[at].end or route[at].pause < settings.turn_time)
+    })
+
+  if count > 0 { short_pauses_are_found(settings, route, end, own, count - 1) }
+}
+
+// A turn's shortest pause is too short just when it's hurried on some time through.
+proof fn shortest_pause_decides(units: [Unit], settings: Settings, route: [Passage], end: Int) {
+  spec hurried = is_hurried(settings, true, shortest_pause(units, route, end))
+  claim hurried == is_ever_short_of_time(units, settings, route, end)
+  claim hurried == (times_hurried(units, settings, route, end) > 0)
+
+  if 0 < end < units.size {
+    short_pauses_are_found(settings, route, end, units[end - 1].pause, route.size)
+  }
+}
+
+proof fn turns_are_made_once(units: [Unit], settings: Settings) {
+  claim every end: Int {
+    times_hurried(units, settings, [], end)
+      == if is_ever_short_of_time(units, settings, [], end) { 1 } else { 0 }
+  }
 }
 
 // Whether these are the faults of at most `count` jumps, and of nothing else.
@@ -52,7 +122,7 @@ spec fn is_traffic(
   opened: Int,
 ) -> Bool {
   traffic.size == units.size + 1 and every end, each in traffic {
-    each.reads == times_read(route, end)
+    each.reads.faults() == turn_faults(settings, pauses_at(units, route, end))
       and each.jumps.faults() == charged_faults(settings, route, opened, end, route.size)
   }
 }
@@ -223,7 +293,7 @@ proof fn crossed_breaks_are_turns(
       units,
       settings,
       is_turned(settings.view, number),
-      times_read(route, page.units.end),
+      shortest_pause(units, route, page.units.end),
     )
   }
 
@@ -232,7 +302,7 @@ proof fn crossed_breaks_are_turns(
       if reads_on(route, at, unit) and are_parted(settings.view, spans, unit - 1, unit) {
         pages.any(
           page => page.units.end == unit
-            and if units[unit - 1].pause < settings.turn_time {
+            and if is_ever_short_of_time(units, settings, route, unit) {
               page.after is :hurried_turn(_)
             } else {
               page.after is :turn
@@ -242,10 +312,16 @@ proof fn crossed_breaks_are_turns(
     }
   }
 
-  // A break that one passage reads through has been counted.
-  prove every at in 0..route.size {
-    every unit in 1..units.size {
-      if reads_on(route, at, unit) { times_read(route, unit) > 0 }
-    }
+  claim every number, page in pages {
+    (page.after is :hurried_turn(_))
+      == (is_turned(settings.view, number)
+        and is_ever_short_of_time(units, settings, route, page.units.end))
+  }
+
+  prove every page in pages {
+    is_hurried(settings, true, shortest_pause(units, route, page.units.end))
+      == is_ever_short_of_time(units, settings, route, page.units.end)
+  } by {
+    shortest_pause_decides(units, settings, route, page.units.end)
   }
 }

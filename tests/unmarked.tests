@@ -25,10 +25,16 @@ test "unmarked pieces get the same answers as before there were marks" {
       ends_line: rng.below(5) == 0,
     })
 
-    route = List.filled_by(rng.below(4), _ => {
+    var route = List.filled_by(rng.below(4), _ => {
       start = rng.below(units.size)
       Passage { start, end: start + 1 + rng.below(units.size - start), pause: rng.below(4) * 1s }
     })
+
+    // The record is from when a passage's pause was ignored if the next one followed on.
+    for at in 1..route.size {
+      if route[at].start != route[at - 1].end { continue }
+      route[at - 1].pause = min(route[at - 1].pause, units[route[at].start - 1].pause)
+    }
 
     layout = paginate_route(units, settings, route)
     for page in layout.pages {
