@@ -85,6 +85,37 @@ test "a pair is parted to save a page under the minimum, even one with no room f
   expect sketch(units, Settings { ..sheet, min_fullness: 25 }, []) == "1-2 / 3-3 / 4-4"
 }
 
+const tall_sheet = Settings { ..sheet, page_height: 100 }
+
+fn steps(heights: [Int]) -> List<Unit> {
+  heights.map(height => Unit { width: 10, height, pause: 3s })
+}
+
+test "a page that can't reach the minimum may end just before the marked units at its foot" {
+  expect sketch(marked(steps([30, 10, 70]), [2]), tall_sheet, []) == "1-1 / 2-3"
+  expect sketch(marked(steps([20, 10, 10, 70]), [2, 3]), tall_sheet, []) == "1-1 / 2-4"
+}
+
+test "a page keeps its heading if it reaches the minimum with it" {
+  expect sketch(marked(steps([45, 10, 70]), [2]), tall_sheet, []) == "1-2 / 3-3"
+}
+
+test "a page that can't reach the minimum keeps its heading to save a hurried turn" {
+  var units = marked(steps([30, 10, 70]), [2])
+  units[0].pause = 0s
+  expect sketch(units, tall_sheet, []) == "1-2 / 3-3"
+}
+
+test "a page that can't reach the minimum only ends early before all of the marks at its foot" {
+  // The only pause is inside the run of marks.
+  var units = marked(steps([20, 10, 10, 70]), [2, 3])
+  (units[0].pause, units[2].pause) = (0s, 0s)
+  expect sketch(units, tall_sheet, []) == "1-1(2-3) !2s 2-4"
+
+  expect sketch(marked(steps([20, 10, 10, 70]), [2]), tall_sheet, []) == "1-3 / 4-4"
+  expect sketch(marked(steps([30, 10, 70]), [1, 2]), tall_sheet, []) == "1-2 / 3-3"
+}
+
 test "a run that's longer than a page is parted as few times as it can be" {
   expect sketch(marked(bars(10, 3s), [3, 4, 5, 6, 7, 8, 9]), sheet, []) == "1-2 / 3-6 / 7-10"
 }
