@@ -62,6 +62,21 @@ spec fn is_turned(view: View, number: Int) -> Bool {
   }
 }
 
+// Whether a page from `start` with every unit that fits wouldn't be the last, would still be under
+// the minimum, and would end in a run of marked units whose first is at `end`.
+spec fn ends_before_marks(units: [Unit], settings: Settings, start: Int, end: Int) -> Bool {
+  opaque
+
+  0 <= start < end < units.size
+    and not units[end - 1].keeps_with_next
+    and any foot in end + 1..units.size {
+      fits_on_page(units, settings, start, foot)
+        and not fits_on_page(units, settings, start, foot + 1)
+        and not is_full_enough(units, settings, start, foot)
+        and every at in end..foot { units[at].keeps_with_next }
+    }
+}
+
 spec fn is_allowed_page(
   units: [Unit],
   settings: Settings,
@@ -77,7 +92,8 @@ spec fn is_allowed_page(
   fits_on_page(units, settings, start, end)
     and (end == units.size
       or not fits_on_page(units, settings, start, end + 1)
-      or is_full_enough(units, settings, start, end))
+      or is_full_enough(units, settings, start, end)
+      or ends_before_marks(units, settings, start, end))
 }
 
 // Whether the spans follow each other from `start` to `end`, with no gap and no overlap.

@@ -52,6 +52,23 @@ test "no page is blank or under the minimum, if full pages leave time for every 
   }
 }
 
+test "no layout is better where marked units come before ones that need most of a page" (
+  seed: u64,
+) {
+  var rng = random.new(seed)
+  for _ in 0..20 {
+    settings = Settings { ..random_settings(edit rng), page_height: 10 }
+    units = List.filled_by(8, _ => Unit {
+      ..random_unit(edit rng, settings),
+      height: if rng.below(3) == 0 { 7 + rng.below(4) } else { rng.below(3) },
+      keeps_with_next: rng.below(2) == 0,
+    })
+
+    route = if rng.below(2) == 0 { [] } else { random_route(edit rng, units.size) }
+    expect_best(units, settings, route, paginate_route(units, settings, route))
+  }
+}
+
 fn is_full_and_unhurried(units: [Unit], settings: Settings, pages: [Span]) -> Bool {
   for number, page in pages {
     after = expected_break(units, settings, [], number, page.end)
@@ -192,7 +209,14 @@ fn is_allowed(units: [Unit], settings: Settings, page: Span) -> Bool {
   own = units[page.start..page.end]
   if not fits(own, settings) { return false }
   if page.end == units.size or not fits(units[page.start..page.end + 1], settings) { return true }
-  is_full(own, settings)
+  if is_full(own, settings) { return true }
+
+  // A page that's under the minimum with all that fits may give up the marked units at its foot.
+  var end = page.end
+  while end < units.size and fits(units[page.start..end + 1], settings) { end += 1 }
+  if end == units.size or is_full(units[page.start..end], settings) { return false }
+  while end > page.start and units[end - 1].keeps_with_next { end -= 1 }
+  end == page.end
 }
 
 fn is_full(units: [Unit], settings: Settings) -> Bool {

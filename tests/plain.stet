@@ -39,13 +39,19 @@ pub fn least_faults(units: [Unit], settings: Settings, route: [Passage]) -> Faul
 
   for start in 0..units.size {
     heights = heights_from(units, settings, start)
+    fullest = units[start..start + heights.size - 1]
+    falls_short = start + fullest.size < units.size and not is_full(heights[fullest.size], settings)
+    last_unmarked = fullest.find_last_where(unit => not unit.keeps_with_next)
     for size, height in heights {
       end = start + size
       has_room = size + 1 < heights.size
       is_allowed = if size == 0 {
         settings.allows_blanks and settings.view is not :single
       } else {
-        is_full(height, settings) or not has_room or end == units.size
+        is_full(height, settings)
+          or not has_room
+          or end == units.size
+          or (falls_short and last_unmarked == size - 1)
       }
 
       if not is_allowed { continue }
