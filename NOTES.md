@@ -1,15 +1,14 @@
 # Notes
 
 ## Open questions about the spec
-- **Is a marked pair worth a blank page, or a page under the minimum?** Neither is among the prices
-  that the ticket offers, so the pair is parted instead. Paying with a page under the minimum would
-  break rule 2. Paying with a blank alone can't be ranked, since a blank already counts as worse than
-  such a page.
+None.
 
 ## Rules that must always hold
 1. Whatever the route, every unit appears once and in order, apart from marked previews.
 2. Nothing runs off the side or the foot of a page. No page but the last is emptier than I allowed,
-   unless the next unit doesn't fit on it, and no layout avoids that without less time or more blanks.
+   unless it's blank, the next unit doesn't fit on it, or it couldn't reach my minimum anyway and ends
+   just before the marked units that would have been at its foot. Even then, no layout has fewer pages
+   under the minimum without less time or more blanks.
 3. A break between facing pages never counts as a turn, and nor does a jump between them.
 4. Whenever my route goes on to a unit that isn't in view, I'm told of a turn there. A turn at a
    page's end is flagged as hurried exactly when, on some time through, the longest pause that I gave
@@ -70,4 +69,7 @@
   them together. It counts once, however often the route performs it, and with a blank between or not.
 - The fewest parted pairs is the tie-break just after the fewest pages under the minimum. So a mark
   never costs time at a turn, a blank or such a page, and a run that's too long is parted, not refused.
+- Take a page that has every unit that fits, isn't the last, and is still under the minimum. If it ends
+  in a run of marked units, it may instead end just before the first of them, so long as it keeps a
+  unit. It still counts as one page under the minimum, and is ranked like any other.
 - Marks are only about pages. A line may break after a marked unit, and a preview may stop on one.

@@ -112,6 +112,8 @@ Without the mark there would be two pages, with the heading at the foot of the f
   them together.
 - A pair may still be parted, as it has to be in a run that's longer than a page. That isn't a
   failure, and isn't flagged. [How it chooses](#how-it-chooses) says when it happens.
+- A page that would be under `min_fullness` even with every unit that fits may end just before the
+  marked units at its foot, so long as it keeps a unit. It still counts as one page under the minimum.
 - Marks are only about pages. A line may break after a marked unit, which may also have `ends_line`,
   and a preview may stop on one.
 
@@ -137,7 +139,7 @@ as the example does for bar 16.
 | `page_width`, `page_height` | | The part of a page that's inside its margins. |
 | `turn_time` | | A turn is hurried if its pause is shorter than this. |
 | `view` | `:single` | `:spreads` shows pages 1 and 2 together. `:booklet` shows 1 alone, then 2 and 3. |
-| `min_fullness` | 50 | The percent of a page's height that its units must need, set as tightly as they can be. The last page may be emptier. So may one with no room for the next unit, but only if avoiding that is impossible, or would cost time at a turn or take a blank page. |
+| `min_fullness` | 50 | The percent of a page's height that its units must need, set as tightly as they can be. The last page may be emptier. So may one with no room for the next unit, but only if avoiding that is impossible, or would cost time at a turn or take a blank page. Such a page may also leave the marked units at its foot to the next. |
 | `allows_blanks` | `true` | Whether a right-hand page may be blank. It has no effect on single pages. |
 | `max_preview` | 2 | The most units in a preview. Zero turns previews off. |
 
@@ -199,7 +201,8 @@ All of this holds for any material, settings and route, given enough memory.
 
 - Every unit appears once and in order, apart from marked previews.
 - No line is wider than the page or goes on past `ends_line`, and no page's lines are taller than it.
-- A page is only under `min_fullness` if it's the last, it's blank, or the next unit doesn't fit on it.
+- A page is only under `min_fullness` if it's the last, it's blank, the next unit doesn't fit on it, or
+  it couldn't reach the minimum anyway and ends just before the marked units that would be at its foot.
 - Only the right-hand page in `:spreads` or `:booklet` is ever blank, and only with `allows_blanks`.
   The last page never is, and no turn leads straight to a blank page.
 - A page gets the most even lines for its units and preview, if such lines fit its height. If they
@@ -223,7 +226,8 @@ All of this holds for any material, settings and route, given enough memory.
 
 The result is only compared with *permitted* layouts, which follow the rules above on size, fullness
 and blanks. So a page can't stop short of `min_fullness` while the next unit fits on it, even to reach
-a pause or keep a marked pair together, and even if it will be under `min_fullness` anyway.
+a pause or keep a marked pair together. The one exception is a page that can't reach the minimum
+anyway, which may end just before the marked units at its foot.
 
 - No permitted layout has fewer hurried turns on the route, jumps included. So if one has none,
   neither does the result.

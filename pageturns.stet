@@ -49,7 +49,8 @@ pub data Settings {
   view: View = :single,
   // How much of a page's height its units have to need, with their lines set tightly. The last page
   // may be emptier, and so may a page that has no room for the next unit, but only if avoiding
-  // that is impossible, or would cost time at a turn or take a blank page.
+  // that is impossible, or would cost time at a turn or take a blank page. Such a page may also
+  // leave the marked units at its foot to the next.
   min_fullness: Percent = 50,
   // Whether a right-hand page may be left blank to move a turn. A single page never is.
   allows_blanks: Bool = true,
@@ -318,6 +319,11 @@ pub fn paginate_route(units: [Unit], settings: Settings, route: [Passage]) -> La
     }
   }
 
+  // A reader never gets an underfull page that could have been filled, or have finished the piece.
+  claim if succeeds {
+    every page in result.pages { is_as_full_as_allowed(units, settings, page.units) }
+  }
+
   // A reader never gets a blank page or an underfull one, if full pages leave time for every turn.
   claim if succeeds {
     every rival: List<Span> {
@@ -390,6 +396,7 @@ pub fn paginate_route(units: [Unit], settings: Settings, route: [Passage]) -> La
   proof least_beats_all(units, settings, route, spans)
   proof flags_count_hurried_ends(units, settings, route, pages, spans)
   proof best_keeps_pages_full(units, settings, route, spans)
+  proof short_pages_are_excused(units, settings, spans)
   proof best_keeps_pairs(units, settings, route, spans)
   proof crossed_breaks_are_turns(units, settings, route, pages, spans)
   proof pages_are_in_order(pages, units.size)

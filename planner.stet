@@ -259,6 +259,12 @@ fn allowed_pages(units: [Unit], settings: Settings, start: Size) -> List<Trial> 
   claim every trial in result { trial.start == start and trial.is_measured(units, settings) }
 
   heights = least_heights(units, settings, start)
+  longest = start + heights.size - 1
+  prove fits_in(units, settings, start, longest, heights[longest - start])
+  falls_short = longest < units.size and not settings.is_filled_by(heights[longest - start])
+  early_end = if falls_short { before_marks(units, start, longest) } else { longest }
+  proof early_end_is_found(units, settings, start, longest, early_end)
+
   var trials = List<Trial>(), spare_area = settings.page_area()
   for count in 1..heights.size {
     invariant spare_area
@@ -269,10 +275,10 @@ fn allowed_pages(units: [Unit], settings: Settings, start: Size) -> List<Trial> 
     spare_area -= u64(unit.width) * u64(unit.height)
 
     // The longest page is always allowed, so there's always a layout.
-    is_longest = count == heights.size - 1
+    is_longest = start + count == longest
     prove fits_in(units, settings, start, start + count, heights[count])
-    is_full = heights[count] * 100 >= settings.min_fullness * settings.page_height
-    if is_longest or is_full {
+    is_full = settings.is_filled_by(heights[count])
+    if is_longest or is_full or start + count == early_end {
       trials.push(Trial {
         start,
         end: start + count,
@@ -284,6 +290,20 @@ fn allowed_pages(units: [Unit], settings: Settings, start: Size) -> List<Trial> 
   }
 
   trials
+}
+
+// Where the units from `start` up to `end` stop, if the marked ones at their end are left off.
+fn before_marks(units: [Unit], start: Size, end: Size) -> Size {
+  proved require start <= end <= units.size
+  claim is_before_marks(units, start, end, result)
+
+  var at = end
+  while at > start and units[at - 1].keeps_with_next { at -= 1 }
+  at
+}
+
+fn Settings.is_filled_by(self, height: Length) -> Bool {
+  height * 100 >= @min_fullness * @page_height
 }
 
 fn Settings.page_area(self) -> u64 { u64(@page_width) * u64(@page_height) }

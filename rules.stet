@@ -96,6 +96,21 @@ spec fn is_allowed_page(
       or ends_before_marks(units, settings, start, end))
 }
 
+// Whether a page is only under the minimum because it's blank or the last, or because all that
+// could be added to it is marked, and wouldn't get it to the minimum or the end of the material.
+spec fn is_as_full_as_allowed(units: [Unit], settings: Settings, page: Span) -> Bool {
+  page.start == page.end
+    or is_full_enough(units, settings, page.start, page.end)
+    or every foot in page.end + 1..=units.size {
+      if fits_on_page(units, settings, page.start, foot) {
+        foot < units.size
+          and not is_full_enough(units, settings, page.start, foot)
+          and units[foot - 1].keeps_with_next
+          and not units[page.end - 1].keeps_with_next
+      }
+    }
+}
+
 // Whether the spans follow each other from `start` to `end`, with no gap and no overlap.
 spec fn covers(spans: [Span], start: Int, end: Int) -> Bool {
   (spans.last()?.end else start) == end and every at, span in spans {

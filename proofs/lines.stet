@@ -102,3 +102,21 @@ proof fn no_more_fit(units: [Unit], settings: Settings, start: Int, end: Int) {
     }
   }
 }
+
+proof fn fewer_are_no_fuller(units: [Unit], settings: Settings, start: Int, end: Int) {
+  require start <= end, not is_full_enough(units, settings, start, end)
+  decreases end - start
+  claim every earlier in start..=end { not is_full_enough(units, settings, start, earlier) }
+
+  if start < end {
+    prove every room in 0..=settings.page_height {
+      if fits_in(units, settings, start, end, room) {
+        fits_in(units, settings, start, end - 1, room)
+      }
+    } by {
+      one_fewer_fits(units, settings, start, end, room)
+    }
+
+    fewer_are_no_fuller(units, settings, start, end - 1)
+  }
+}

@@ -35,6 +35,35 @@ spec fn Trial.is_measured(self, units: [Unit], settings: Settings) -> Bool {
     and @has_room_for_more == fits_on_page(units, settings, @start, @end + 1)
 }
 
+spec fn is_before_marks(units: [Unit], start: Int, end: Int, cut: Int) -> Bool {
+  0 <= start <= cut <= end <= units.size
+    and (cut == start or not units[cut - 1].keeps_with_next)
+    and every at in cut..end { units[at].keeps_with_next }
+}
+
+proof fn early_end_is_found(
+  units: [Unit],
+  settings: Settings,
+  start: Int,
+  longest: Int,
+  early_end: Int,
+) {
+  require 0 <= start < longest <= units.size
+  require every end in start..units.size + 1 {
+    fits_on_page(units, settings, start, end) == (end <= longest)
+  }
+
+  require if longest < units.size and not is_full_enough(units, settings, start, longest) {
+    is_before_marks(units, start, longest, early_end)
+  } else {
+    early_end == longest
+  }
+
+  claim every end in start + 1..longest {
+    ends_before_marks(units, settings, start, end) == (end == early_end)
+  }
+}
+
 spec fn Sum.value(self) -> Int { @high * (1 << 64) + @low }
 
 spec fn Cost.faults(self) -> Faults {
