@@ -2,6 +2,25 @@
 import pageturns { Page, Settings, Span, Unit, paginate }
 import random
 
+fn sized(sizes: [(Int, Int)]) -> List<Unit> {
+  sizes.map(((width, height)) => Unit { width, height })
+}
+
+// Where each line ends, for units that take one page.
+fn line_ends(units: [Unit], width: Int, height: Int) -> List<Int> {
+  settings = Settings { page_width: width, page_height: height, turn_time: 2s }
+  [page] = paginate(units, settings) else panic("one page")
+  page.lines.map(line => line.units.end)
+}
+
+test "a tight page doesn't leave bars alone where more even lines fit" {
+  var bars = sized([(3, 1), (4, 3), (3, 1), (3, 3), (5, 1), (2, 3), (5, 1), (2, 2), (4, 1), (3, 1)])
+  expect line_ends(bars, 10, 9) == [3, 6, 8, 10]
+
+  bars[9].ends_line = true
+  expect line_ends(bars + bars + bars, 10, 27) == [3, 6, 8, 10, 13, 16, 18, 20, 23, 26, 28, 30]
+}
+
 test "a page's lines are the most even ones, if any of those fit" (seed: u64) {
   var rng = random.new(seed)
   for _ in 0..100 {
