@@ -587,9 +587,35 @@ spec fn fits_evenly(units: [Unit], settings: Settings, start: Int, end: Int, roo
   }
 }
 
-// Whether the lines, with their preview, are the most even ones, unless none of those fit the page.
+// Whether there's any way to break these units into lines that are no higher than `room` in all,
+// and whose raggedness adds up to no more than `limit`.
+spec fn fits_within(
+  units: [Unit],
+  settings: Settings,
+  start: Int,
+  end: Int,
+  room: Int,
+  limit: Int,
+) -> Bool {
+  decreases end - start
+  claim if result { room >= 0 and limit >= 0 }
+
+  if end <= start { return room >= 0 and limit >= 0 }
+  any cut in start..end {
+    is_line(units, settings, cut, end)
+      and fits_within(
+        units,
+        settings,
+        start,
+        cut,
+        room - tallest(units, cut, end),
+        limit - raggedness(units, settings, cut, end),
+      )
+  }
+}
+
+// Whether no other way to break the page's units and preview into lines that fit is more even.
 spec fn Page.is_even(self, units: [Unit], settings: Settings) -> Bool {
-  not fits_evenly(units, settings, @units.start, @preview.end, settings.page_height)
-    or @lines.sum(line => raggedness(units, settings, line.start(), line.end()))
-      == least_raggedness(units, settings, @units.start, @preview.end)
+  total = @lines.sum(line => raggedness(units, settings, line.start(), line.end()))
+  not fits_within(units, settings, @units.start, @preview.end, settings.page_height, total - 1)
 }

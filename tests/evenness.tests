@@ -21,7 +21,7 @@ test "a tight page doesn't leave bars alone where more even lines fit" {
   expect line_ends(bars + bars + bars, 10, 27) == [3, 6, 8, 10, 13, 16, 18, 20, 23, 26, 28, 30]
 }
 
-test "a page's lines are the most even ones, if any of those fit" (seed: u64) {
+test "a page's lines are the most even of all that fit" (seed: u64) {
   var rng = random.new(seed)
   for _ in 0..100 {
     // On a fine scale, the lines that compete differ by very little.
@@ -44,19 +44,34 @@ test "a page's lines are the most even ones, if any of those fit" (seed: u64) {
   }
 }
 
-// Where some lines have to be uneven to fit, those above them are still held to the rule, in the
-// room that's left.
-fn expect_even(units: [Unit], settings: Settings, page: Page) {
-  var total: i128 = 0
-  for at, line in page.lines {
-    end = if line.preview.is_empty() { line.units.end } else { line.preview.end }
-    total += raggedness(units, settings, end, line.width)
-    room = settings.page_height - page.lines[at + 1..].sum(below => below.height)
+test "a page gets the most even lines that fit, however little height it has to spare" (seed: u64) {
+  var rng = random.new(seed)
+  for _ in 0..10 {
+    scale = if rng.below(2) == 0 { 1 } else { 1_000_000 }
+    units = List.filled_by(12, _ => Unit {
+      width: rng.below(6),
+      height: rng.below(5 * scale),
+      ends_line: rng.below(10) == 0,
+    })
 
-    ways = all_ways(units, settings, Span { start: page.units.start, end })
-    least = ways.map(way => way.raggedness).min()
-    if ways.any(way => way.raggedness == least and way.height <= room) { expect total == least }
+    // The page is just as high as one of the lowest ways to break the units.
+    var settings = Settings { page_width: 10, page_height: 0, turn_time: 2s }
+    heights = all_ways(units, settings, Span { start: 0, end: 12 }).map(way => way.height).sorted()
+    settings.page_height = heights[rng.below(min(heights.size, 20))]
+    for page in paginate(units, settings) { expect_even(units, settings, page) }
   }
+}
+
+fn expect_even(units: [Unit], settings: Settings, page: Page) {
+  total = page.lines.sum(line => {
+    end = if line.preview.is_empty() { line.units.end } else { line.preview.end }
+    raggedness(units, settings, end, line.width)
+  })
+
+  ways = all_ways(units, settings, Span { start: page.units.start, end: page.preview.end })
+  expect page.lines.sum(line => line.height) <= settings.page_height
+  expect ways.filter(way => way.height <= settings.page_height).map(way => way.raggedness).min()
+    == total
 }
 
 data Way { raggedness: i128, height: Int }
