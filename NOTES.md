@@ -22,8 +22,9 @@ None.
    one of its passages has no units or goes past the material.
 8. A pair that I've marked is never parted just to save a page, or to make pages more even. Saving a
    blank counts as more than saving a page, as it does everywhere else.
-9. If I mark nothing, I get the same answers as before there were marks, except where a passage's
-   pause now counts.
+9. No other way to break a page into lines that fit is more even than the one that I get.
+10. If I mark nothing, I get the same answers as before there were marks, except where a passage's
+    pause now counts, or a tight page now gets more even lines.
 
 ## Other rules
 - Empty material has no pages, and the last page is never blank.
@@ -40,8 +41,7 @@ None.
 - Any gain in a hurried turn's pause, however small, is worth a blank page or a looser one.
 - The most even lines have the least sum of squares of their spare widths, preview included. The last
   line of a paragraph, or of the material, isn't counted, so it may be short.
-- When the most even lines are too tall for the page, it gets lines that fit, which needn't be the
-  most even of all that do. At worst that leaves one bar alone on a line.
+- A page's units and preview are settled before its lines, and never change to make those more even.
 - There's no limit on the units that a page holds, but the planner is made for hundreds. Pages of
   many thousands take seconds or minutes, and with many long jumps, so may pages of a thousand.
 - A preview doesn't count toward a page's fullness, and doesn't stop its turn from being hurried.

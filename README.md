@@ -189,6 +189,13 @@ The time taken grows with the number of units, times the units on a page, times 
 We measured about 0.1 s for 100,000 bars, and 1.5 s for 100,000 words at 570 to a page.
 Very large pages are slow: 40,000 words on one page took 20 s, and 4,000 units on one line took 17 s.
 
+Where a page is too tight for the most even lines of all, the package searches for the best that fit.
+That's quick on real material, but contrived sizes can make it slow, and use up memory. For each unit
+on the page, it may keep as many partial answers as `page_height` has steps. That takes a page where
+very many breaks each trade height for evenness at the same rate. One with 20 such breaks took 0.1 s
+and 70 MB, one with 24 took 1.5 s and 860 MB, and one with 30 ran out of memory. So if sizes come from
+someone that you don't trust, measure heights on a coarse scale, and limit the units on a page.
+
 A route adds a little for each unit that it performs or jumps over. With facing pages, each jump may
 also take as long as a page's worth of units. We measured 5 ms for 2,000 bars with 100 jumps, at 40
 bars to a page. The worst cases that we tried took 0.7 s at 500 to a page, and 1.9 s at 1,000.
@@ -205,9 +212,8 @@ All of this holds for any material, settings and route, given enough memory.
   it couldn't reach the minimum anyway and ends just before the marked units that would be at its foot.
 - Only the right-hand page in `:spreads` or `:booklet` is ever blank, and only with `allows_blanks`.
   The last page never is, and no turn leads straight to a blank page.
-- A page gets the most even lines for its units and preview, if such lines fit its height. If they
-  don't, it's only proved that its lines fit. They may be much less even than they could be, with
-  several units alone on their lines.
+- No other way to break a page's units and preview into lines that fit is more even than the one that
+  it gets.
 
 **Turns, jumps and previews**
 
@@ -252,16 +258,16 @@ The claims are on those two in [pageturns.stet](pageturns.stet), and their terms
 
 ## What's only tested
 
-- That where some lines have to be uneven to fit, those above them are still the most even ones if
-  there's room for that. Random pages are compared with a search through every way to break them.
 - That material with no marks gets the very same layout as before there were marks, even where
   several tie. The answers for 3,000 random pieces are compared with a record of the old ones. That
-  leaves out a passage's pause that's longer than its last unit's, where the next passage follows on.
+  leaves out a passage's pause that's longer than its last unit's, where the next passage follows on,
+  and the lines of two pages that are now more even.
 - `Span.slice`, `Page.is_blank`, the default settings, and the examples above.
 - That 2,000 bars with 100 jumps take under a second in each view, on pages of an ordinary size.
 
 Small random pieces are also compared with a search through every layout, and pieces of up to 5,000
-bars with a plain planner, with and without routes and marks.
+bars with a plain planner, with and without routes and marks. Random pages are compared with a search
+through every way to break them into lines.
 
 A number that's out of range, such as a negative pause, panics in your own code, where you make the
 `Unit`, `Passage` or `Settings`. So check any that come from outside your program.

@@ -64,32 +64,43 @@ fn least_heights(units: [Unit], settings: Settings, start: Size) -> List<Length>
   heights
 }
 
-// Breaks the units from `start` up to `end`, which have to fit on a page, into lines. They're the
-// most even lines if those fit, and otherwise lines that give up some evenness to save height.
+// Breaks the units from `start` up to `end`, which have to fit on a page, into the most even lines
+// that do.
 fn break_lines(units: [Unit], settings: Settings, start: Size, end: Size) -> List<Row> {
   require start <= end <= units.size
   proved require fits_on_page(units, settings, start, end)
-  claim are_lines(units, settings, start, end, result)
-  claim result.sum(row => row.height) <= settings.page_height
-  claim if fits_evenly(units, settings, start, end, settings.page_height) {
-    result.sum(row => raggedness(units, settings, row.start, row.end))
-      == least_raggedness(units, settings, start, end)
-  }
+  claim are_fitting_lines(units, settings, start, end, result)
+  claim not can_beat(units, settings, start, end, total_raggedness(units, settings, result))
 
   heights = least_heights(units, settings, start)
   proof all_fit_a_line(units, settings, start, end, settings.page_height)
   evenest = evenest_lines(units, settings, start, end)
+
+  // Of several ways that are equally even, the draft is the one that callers rely on getting.
+  rows = draft_lines(units, settings, start, end, heights, evenest)
+  to_beat = rows.sum(row => row.raggedness(units, settings))
+  proof totals_agree(units, settings, rows)
+  more_even_lines(units, settings, start, end, heights, evenest, to_beat) else rows
+}
+
+// Quickly finds lines that fit, by taking the most promising row each time, from the foot upward.
+// They can seldom be beaten, unless the most even lines of all are too tall.
+fn draft_lines(
+  units: [Unit],
+  settings: Settings,
+  start: Size,
+  end: Size,
+  heights: [Length],
+  evenest: [Totals],
+) -> List<Row> {
+  proved require are_bounds(units, settings, start, end, heights, evenest)
+  claim are_fitting_lines(units, settings, start, end, result)
 
   var rows = List<Row>(), room = settings.page_height, at = end
   while at > start {
     invariant start <= at <= end and are_lines(units, settings, at, end, rows.reversed())
     invariant rows.sum(row => row.height) + room == settings.page_height
     invariant fits_in(units, settings, start, at, room)
-    invariant if fits_evenly(units, settings, start, end, settings.page_height) {
-      fits_evenly(units, settings, start, at, room)
-        and rows.sum(row => raggedness(units, settings, row.start, row.end))
-          == evenest[end - start].raggedness - evenest[at - start].raggedness
-    }
 
     var best: Row? = none, least = (i128(0), false), row = Row { start: at, end: at }
     while row.grow(units, settings, start) {
@@ -104,14 +115,6 @@ fn break_lines(units: [Unit], settings: Settings, start: Size, end: Size) -> Lis
         }
       }
 
-      invariant if best is some(found) { found.is_ranked(units, settings, start, room, least) }
-      invariant every cut in row.start..at {
-        if is_even_cut(units, settings, start, cut, at, room) {
-          best is not none and least == (evenest[at - start].raggedness, false)
-        }
-      }
-
-      proof even_lines_fit(units, settings, start, row.start, room - row.height)
       leaves_room = heights[row.start - start] + row.height <= room
       lines = evenest[row.start - start].followed_by(row, units, settings)
 
@@ -119,7 +122,6 @@ fn break_lines(units: [Unit], settings: Settings, start: Size, end: Size) -> Lis
       // promise. A tie after that goes to the longer row, so that a unit with no width doesn't get
       // a line to itself.
       rank = (lines.raggedness, lines.height > room)
-      prove row.is_ranked(units, settings, start, room, rank)
       if leaves_room and (best is none or rank <= least) {
         best = row
         least = rank
@@ -127,12 +129,6 @@ fn break_lines(units: [Unit], settings: Settings, start: Size, end: Size) -> Lis
     }
 
     chosen = best else panic("the units were measured to fit in the room that's left")
-
-    // If even lines fit, the row with the best rank is the last line of some that do.
-    prove if fits_evenly(units, settings, start, at, room) {
-      is_even_cut(units, settings, start, chosen.start, at, room)
-    }
-
     rows.push(chosen)
     room -= chosen.height
     at = chosen.start

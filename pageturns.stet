@@ -8,12 +8,14 @@ part lines
 part planner
 part route
 part rules
+part tight
 part proofs/evenness
 part proofs/lines
 part proofs/marks
 part proofs/order
 part proofs/planner
 part proofs/route
+part proofs/tight
 
 // A distance, in a unit of the caller's choice, such as tenths of a millimeter.
 pub type Length = Int where 0 <= it <= 0xffff_ffff
@@ -457,13 +459,20 @@ fn set_page(
   preview = Span { start: end, end: end + preview_size }
 
   // The preview flows on from the page's own units, so a line may have some of each.
-  lines = break_lines(units, settings, start, preview.end).map(row => Line {
+  rows = break_lines(units, settings, start, preview.end)
+  lines = rows.map(row => Line {
     units: Span { start: min(row.start, end), end: min(row.end, end) },
     preview: Span { start: max(row.start, end), end: max(row.end, end) },
     width: row.width,
     height: row.height,
   })
 
+  prove every at, line in lines {
+    line.start() == rows[at].start and line.end() == rows[at].end
+  }
+
+  prove lines.sum(line => raggedness(units, settings, line.start(), line.end()))
+    == total_raggedness(units, settings, rows)
   Page { units: Span { start, end }, preview, lines, after }
 }
 

@@ -539,54 +539,6 @@ spec fn raggedness(units: [Unit], settings: Settings, start: Int, end: Int) -> I
   spare * spare
 }
 
-// The least that the raggedness of these units' lines can add up to, whatever their height.
-spec fn least_raggedness(units: [Unit], settings: Settings, start: Int, end: Int) -> Int {
-  decreases end - start
-  claim if end <= start { result == 0 }
-  claim every cut in start..end {
-    if is_line(units, settings, cut, end) {
-      result
-        <= least_raggedness(units, settings, start, cut) + raggedness(units, settings, cut, end)
-    }
-  }
-
-  claim if start < end and is_line(units, settings, end - 1, end) {
-    any cut in start..end {
-      is_line(units, settings, cut, end)
-        and result
-          == least_raggedness(units, settings, start, cut) + raggedness(units, settings, cut, end)
-    }
-  }
-
-  if end <= start { return 0 }
-  var least =
-    least_raggedness(units, settings, start, end - 1) + raggedness(units, settings, end - 1, end)
-  for cut in start..end {
-    if is_line(units, settings, cut, end) {
-      least = min(
-        least,
-        least_raggedness(units, settings, start, cut) + raggedness(units, settings, cut, end),
-      )
-    }
-  }
-
-  least
-}
-
-// Whether any of the most even ways to break these units is no higher than `room`.
-spec fn fits_evenly(units: [Unit], settings: Settings, start: Int, end: Int, room: Int) -> Bool {
-  decreases end - start
-  claim if result { room >= 0 }
-
-  if end <= start { return room >= 0 }
-  any cut in start..end {
-    is_line(units, settings, cut, end)
-      and least_raggedness(units, settings, start, cut) + raggedness(units, settings, cut, end)
-        == least_raggedness(units, settings, start, end)
-      and fits_evenly(units, settings, start, cut, room - tallest(units, cut, end))
-  }
-}
-
 // Whether there's any way to break these units into lines that are no higher than `room` in all,
 // and whose raggedness adds up to no more than `limit`.
 spec fn fits_within(
@@ -614,8 +566,13 @@ spec fn fits_within(
   }
 }
 
+// Whether some lines for these units fit on a page, with less raggedness than `total`.
+spec fn can_beat(units: [Unit], settings: Settings, start: Int, end: Int, total: Int) -> Bool {
+  fits_within(units, settings, start, end, settings.page_height, total - 1)
+}
+
 // Whether no other way to break the page's units and preview into lines that fit is more even.
 spec fn Page.is_even(self, units: [Unit], settings: Settings) -> Bool {
   total = @lines.sum(line => raggedness(units, settings, line.start(), line.end()))
-  not fits_within(units, settings, @units.start, @preview.end, settings.page_height, total - 1)
+  not can_beat(units, settings, @units.start, @preview.end, total)
 }

@@ -1,16 +1,47 @@
-// Terms and lemmas for the proof that lines are as even as they can be.
+// Terms and lemmas for the most even lines of all, which no lines that fit can beat.
 
 part of pageturns
 
-// Whether these are the totals of the most even lines, and of the lowest among those. The limits
-// show that no total overflows.
+// The least that the raggedness of these units' lines can add up to, whatever their height.
+spec fn least_raggedness(units: [Unit], settings: Settings, start: Int, end: Int) -> Int {
+  decreases end - start
+  claim if end <= start { result == 0 }
+  claim every cut in start..end {
+    if is_line(units, settings, cut, end) {
+      result
+        <= least_raggedness(units, settings, start, cut) + raggedness(units, settings, cut, end)
+    }
+  }
+
+  claim if start < end and is_line(units, settings, end - 1, end) {
+    any cut in start..end {
+      is_line(units, settings, cut, end)
+        and result
+          == least_raggedness(units, settings, start, cut) + raggedness(units, settings, cut, end)
+    }
+  }
+
+  if end <= start { return 0 }
+  var least =
+    least_raggedness(units, settings, start, end - 1) + raggedness(units, settings, end - 1, end)
+  for cut in start..end {
+    if is_line(units, settings, cut, end) {
+      least = min(
+        least,
+        least_raggedness(units, settings, start, cut) + raggedness(units, settings, cut, end),
+      )
+    }
+  }
+
+  least
+}
+
+// Whether these are the totals of some of the most even lines. The limits show that no total
+// overflows.
 spec fn Totals.is_evenest(self, units: [Unit], settings: Settings, start: Int, end: Int) -> Bool {
   @raggedness == least_raggedness(units, settings, start, end)
     and 0 <= @raggedness <= (end - start) * (1 << 64)
     and 0 <= @height <= (end - start) * (1 << 32)
-    and every room in 0..=settings.page_height {
-      fits_evenly(units, settings, start, end, room) == (@height <= room)
-    }
 }
 
 spec fn are_evenest(units: [Unit], settings: Settings, start: Int, evenest: [Totals]) -> Bool {
@@ -34,47 +65,14 @@ spec fn Totals.is_best_from(
     and (any cut in first..end {
       is_line(units, settings, cut, end)
         and @raggedness == evenest[cut - start].raggedness + raggedness(units, settings, cut, end)
-        and @height == evenest[cut - start].height + tallest(units, cut, end)
     })
     and @raggedness >= 0
     and @raggedness <= (end - start) * (1 << 64)
-    and @height <= (end - start) * (1 << 32)
+    and 0 <= @height <= (end - start) * (1 << 32)
     and every cut in first..end {
-      total = evenest[cut - start].raggedness + raggedness(units, settings, cut, end)
-      @raggedness < total
-        or (@raggedness == total
-          and @height <= evenest[cut - start].height + tallest(units, cut, end))
+      @raggedness <= evenest[cut - start].raggedness + raggedness(units, settings, cut, end)
         or not is_line(units, settings, cut, end)
     }
-}
-
-// Whether some of the most even lines up to `end` fit in `room`, with their last starting at `cut`.
-spec fn is_even_cut(
-  units: [Unit],
-  settings: Settings,
-  start: Int,
-  cut: Int,
-  end: Int,
-  room: Int,
-) -> Bool {
-  is_line(units, settings, cut, end)
-    and least_raggedness(units, settings, start, cut) + raggedness(units, settings, cut, end)
-      == least_raggedness(units, settings, start, end)
-    and fits_evenly(units, settings, start, cut, room - tallest(units, cut, end))
-}
-
-spec fn Row.is_ranked(
-  self,
-  units: [Unit],
-  settings: Settings,
-  start: Int,
-  room: Int,
-  rank: (i128, Bool),
-) -> Bool {
-  rank.0
-      == least_raggedness(units, settings, start, @start)
-        + raggedness(units, settings, @start, @end)
-    and rank.1 == not fits_evenly(units, settings, start, @start, room - @height)
 }
 
 proof fn best_is_evenest(
@@ -90,21 +88,6 @@ proof fn best_is_evenest(
   claim best.is_evenest(units, settings, start, end)
 
   prove best.raggedness == least_raggedness(units, settings, start, end)
-}
-
-proof fn even_lines_fit(units: [Unit], settings: Settings, start: Int, end: Int, room: Int) {
-  decreases end - start
-  claim if fits_evenly(units, settings, start, end, room) {
-    fits_in(units, settings, start, end, room)
-  }
-
-  prove every cut in start..end {
-    if fits_evenly(units, settings, start, cut, room - tallest(units, cut, end)) {
-      fits_in(units, settings, start, cut, room - tallest(units, cut, end))
-    }
-  } by {
-    even_lines_fit(units, settings, start, cut, room - tallest(units, cut, end))
-  }
 }
 
 proof fn all_fit_a_line(units: [Unit], settings: Settings, start: Int, end: Int, room: Int) {

@@ -19,6 +19,21 @@ spec fn are_lines(units: [Unit], settings: Settings, start: Int, end: Int, rows:
   }
 }
 
+spec fn are_fitting_lines(
+  units: [Unit],
+  settings: Settings,
+  start: Int,
+  end: Int,
+  rows: [Row],
+) -> Bool {
+  are_lines(units, settings, start, end, rows)
+    and rows.sum(row => row.height) <= settings.page_height
+}
+
+spec fn total_raggedness(units: [Unit], settings: Settings, rows: [Row]) -> Int {
+  rows.sum(row => raggedness(units, settings, row.start, row.end))
+}
+
 spec fn is_least_height(
   units: [Unit],
   settings: Settings,

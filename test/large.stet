@@ -68,6 +68,19 @@ fn main() {
   // The slowest case is when everything fits on one line.
   _ = lay_out("specks", List.filled(1000, Unit { width: 1, height: 1 }), a4)
 
+  // On pages of many short lines of every height, the most even lines of all seldom fit.
+  pictures = List.filled_by(20_000, _ => Unit {
+    width: 300_000 + rng.below(600_000),
+    height: 3000 + rng.below(6000),
+    pause: if rng.below(20) == 0 { 2s } else { 0s },
+  })
+
+  _ = lay_out("pictures", pictures, Settings {
+    ..a4,
+    page_width: 1_800_000,
+    page_height: 2_600_000,
+  })
+
   _ = lay_out("repeated bars", bars, a4, with_repeats(edit rng, bars.size))
 
   // A part of 2,000 bars with 100 jumps has to take under a second, in any view.

@@ -21,6 +21,16 @@ test "a tight page doesn't leave bars alone where more even lines fit" {
   expect line_ends(bars + bars + bars, 10, 27) == [3, 6, 8, 10, 13, 16, 18, 20, 23, 26, 28, 30]
 }
 
+test "a tight page keeps the lines that it's always had, where others are only as even" {
+  // Lines that end at 2, 3, 5 and 7 are just as even, and lower.
+  first = sized([(5, 2), (2, 2), (5, 1), (3, 3), (5, 2), (3, 3), (5, 4)])
+  expect line_ends(first, 10, 11) == [1, 3, 5, 7]
+
+  // Lines that end at 3, 4 and 7 are just as even, and higher.
+  second = sized([(2, 1), (5, 4), (2, 4), (2, 2), (5, 3), (2, 3), (2, 3)])
+  expect line_ends(second, 10, 9) == [1, 4, 7]
+}
+
 test "a page's lines are the most even of all that fit" (seed: u64) {
   var rng = random.new(seed)
   for _ in 0..100 {
