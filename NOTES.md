@@ -43,7 +43,7 @@ None.
   line of a paragraph, or of the material, isn't counted, so it may be short.
 - A page's units and preview are settled before its lines, and never change to make those more even.
 - There's no limit on the units that a page holds, but the planner is made for hundreds. Pages of
-  many thousands take seconds or minutes, and with many long jumps, so may pages of a thousand.
+  many thousands take seconds or minutes.
 - A preview doesn't count toward a page's fullness, and doesn't stop its turn from being hurried.
 - A preview shows the next units in print, even where the route jumps away.
 - A unit may have no width or no height.

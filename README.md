@@ -196,9 +196,16 @@ very many breaks each trade height for evenness at the same rate. One with 20 su
 and 70 MB, one with 24 took 1.5 s and 860 MB, and one with 30 ran out of memory. So if sizes come from
 someone that you don't trust, measure heights on a coarse scale, and limit the units on a page.
 
-A route adds a little for each unit that it performs or jumps over. With facing pages, each jump may
-also take as long as a page's worth of units. We measured 5 ms for 2,000 bars with 100 jumps, at 40
-bars to a page. The worst cases that we tried took 0.7 s at 500 to a page, and 1.9 s at 1,000.
+A route adds a little for each unit that it performs or jumps over. We measured 5 ms for 2,000 bars
+with 100 jumps, at 40 bars to a page, and these times on larger pages:
+
+| Material | Single pages | Spreads or a booklet |
+|-|-|-|
+| 10,000 characters at 1,600 to a page, with a refrain at the back that's sung 199 times | 1 to 1.5 s | 1 to 2 s |
+| 20,000 words at about 500 to a page, with 1,000 random jumps | 0.3 to 0.6 s | 0.4 to 0.8 s |
+
+With facing pages, a jump that's one or two pages long takes more, by the square of the units on a
+page. With 400 of those, the 10,000 characters took up to 4 s.
 
 ## What's proved
 
@@ -264,6 +271,8 @@ The claims are on those two in [pageturns.stet](pageturns.stet), and their terms
   and the lines of two pages that are now more even.
 - `Span.slice`, `Page.is_blank`, the default settings, and the examples above.
 - That 2,000 bars with 100 jumps take under a second in each view, on pages of an ordinary size.
+- That refrains and a few hundred jumps take at most five times as long as no route, in each view, on
+  pages of about 500 words. The same goes for the two pieces in the table above.
 
 Small random pieces are also compared with a search through every layout, and pieces of up to 5,000
 bars with a plain planner, with and without routes and marks. Random pages are compared with a search

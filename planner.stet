@@ -4,7 +4,8 @@
 // keeps the best plan from each unit for each side.
 //
 // A right-hand page also pays for the jumps that reach past it from the page that it faces. So its
-// plan is made again when a left-hand page would bring in more of those.
+// plan is brought up to date when a left-hand page would bring in more of those. Most jumps cost
+// the same however long the page is, and then it needn't be chosen again.
 
 part of pageturns
 
@@ -68,11 +69,16 @@ fn Sum.plus_square_of(self, side: u64) -> Sum {
 
 fn Sum.is_below(self, other: Sum) -> Bool { (@high, @low) < (other.high, other.low) }
 
-// The best layout from some unit on: where its first two pages end, and what all of its pages cost.
-data Plan { end: Size, next_end: Size, cost: Cost }
+// The best layout from some unit on: its first page, where its second ends, and what all of its
+// pages cost.
+data Plan { page: Trial, next_end: Size, cost: Cost }
 
-// The right-hand plan is stale if it may not be the best now that more jumps are charged to it.
-data Plans { left: Plan, right: Plan, is_stale: Bool = false }
+// What the jumps that came in since a right-hand plan was made have done to it. If it's `dearer`,
+// its page is still the best, but its cost is out of date. If it's `in_doubt`, a longer page would
+// have one of them in view.
+type Standing = current | dearer | in_doubt
+
+data Plans { left: Plan, right: Plan, reach: Reach, standing: Standing = :current }
 
 fn Plans.on(self, side: Side) -> Plan {
   if side is :left { @left } else { @right }
@@ -80,6 +86,10 @@ fn Plans.on(self, side: Side) -> Plan {
 
 // A page that the planner is trying.
 data Trial { start: Size, end: Size, spare_area: u64, is_underfull: Bool, has_room_for_more: Bool }
+
+// The earliest that a page from some unit can end and reach the minimum, and the latest that it can
+// end at all. If it can't reach the minimum, `full` is beyond `longest`.
+data Reach { full: Size, longest: Size }
 
 // Returns the units of each page of the best layout.
 fn choose_pages(units: [Unit], settings: Settings, route: [Passage], reads: [Reads]) -> List<Span> {
@@ -91,7 +101,7 @@ fn choose_pages(units: [Unit], settings: Settings, route: [Passage], reads: [Rea
 
   plans = plan_pages(units, settings, route, reads)
   var pages = List<Span>(), start: Size = 0, side = settings.view.first_side()
-  var end = plans[0].on(side).end
+  var end = plans[0].on(side).page.end
   proof no_pages_part_no_jumps(settings, route, pages, route.size)
   while start < units.size {
     decreases (units.size - start, if side is :right { 1 } else { 0 })
@@ -109,7 +119,7 @@ fn choose_pages(units: [Unit], settings: Settings, route: [Passage], reads: [Rea
     invariant start == units.size
       or is_best_end(units, settings, route, side, opening_start(settings.view, pages), start, end)
     invariant if side is :left {
-      opening_start(settings.view, pages) == start and end == plans[start].left.end
+      opening_start(settings.view, pages) == start and end == plans[start].left.page.end
     }
 
     pages.push(Span { start, end })
@@ -117,7 +127,12 @@ fn choose_pages(units: [Unit], settings: Settings, route: [Passage], reads: [Rea
 
     // A right-hand plan may have been made again since, for a left-hand page that isn't this one.
     next_side = settings.view.side_after(side)
-    next_end = if side is :left { plans[start].left.next_end } else { plans[end].on(next_side).end }
+    next_end = if side is :left {
+      plans[start].left.next_end
+    } else {
+      plans[end].on(next_side).page.end
+    }
+
     (start, end, side) = (end, next_end, next_side)
   }
 
@@ -133,35 +148,52 @@ fn plan_pages(units: [Unit], settings: Settings, route: [Passage], reads: [Reads
 
   leaps = leaps_from_each_unit(units, route)
   var traffic = reads.map(each => Traffic { reads: each })
-  done = Plan { end: units.size, next_end: units.size, cost: Cost {} }
-  var plans = List.filled(units.size + 1, Plans { left: done, right: done })
+  done = Plan { page: blank_page(settings, units.size), next_end: units.size, cost: Cost {} }
+  var plans = List.filled(units.size + 1, Plans {
+    left: done,
+    right: done,
+    reach: Reach { full: units.size, longest: units.size },
+  })
+
   for start in reverse 0..units.size {
     invariant is_traffic(units, settings, route, traffic, start) and are_short(plans)
     invariant are_openings_best(units, settings, route, plans, start)
     invariant are_facing_best(units, settings, route, plans, start, start)
+    invariant are_measured(units, settings, plans, start)
     invariant start == units.size
       or is_least(units, settings, route, :right, start, start, plans[start].right)
 
-    spec before = plans
     proof leaps_are_charged(units, settings, route, start)
-    charge_leaps(settings, start, leaps[start], edit traffic, edit plans)
+    charge_leaps(settings, start, leaps[start], edit traffic)
     prove is_traffic(units, settings, route, traffic, start)
-    proof fresh_plans_stay_best(units, settings, route, before, plans, start)
-    prove are_openings_best(units, settings, route, plans, start + 1)
 
-    trials = allowed_pages(units, settings, start)
+    reach = reach_from(units, settings, start)
+    trials = allowed_pages(units, settings, start, reach)
     if settings.view is not :single {
+      spec before = plans
+      mark_plans(start, reach.longest, leaps[start], edit plans)
+      proof marked_plans_stand(units, settings, route, before, plans, start, reach)
+      prove are_openings_best(units, settings, route, plans, start + 1)
+
       for at, trial in trials {
         invariant are_openings_best(units, settings, route, plans, start + 1) and are_short(plans)
         invariant are_facing_best(units, settings, route, plans, start, start + 1)
-        invariant every tried in trials[..at] { not plans[tried.end].is_stale }
+        invariant are_measured(units, settings, plans, start + 1)
+        invariant every tried in trials[..at] { plans[tried.end].standing is :current }
 
-        if not plans[trial.end].is_stale { continue }
-        facing = allowed_pages(units, settings, trial.end)
-        plan = best_right_plan(units, settings, traffic, trial.end, facing, plans)
-        proof right_plan_is_least(units, settings, route, traffic, plans, start, trial.end, plan)
-        plans[trial.end].right = plan
-        plans[trial.end].is_stale = false
+        next = trial.end
+        plan = match plans[next].standing {
+          :current => continue
+          :dearer => best_plan(units, settings, traffic, :right, [plans[next].right.page], plans)
+          :in_doubt => {
+            facing = allowed_pages(units, settings, next, plans[next].reach)
+            best_right_plan(units, settings, traffic, next, facing, plans)
+          }
+        }
+
+        proof renewed_plan_is_least(units, settings, route, traffic, plans, start, next, plan)
+        plans[next].right = plan
+        plans[next].standing = :current
       }
 
       left = best_plan(units, settings, traffic, :left, trials, plans)
@@ -172,29 +204,22 @@ fn plan_pages(units: [Unit], settings: Settings, route: [Passage], reads: [Reads
     right = best_right_plan(units, settings, traffic, start, trials, plans)
     proof right_plan_is_least(units, settings, route, traffic, plans, start, start, right)
     plans[start].right = right
+    plans[start].reach = reach
   }
 
   plans
 }
 
 // Charges the jumps whose earlier unit is `start` to each break that they cross.
-fn charge_leaps(
-  settings: Settings,
-  start: Size,
-  leaps: [Leap],
-  edit traffic: List<Traffic>,
-  edit plans: List<Plans>,
-) {
-  proved require plans.size == traffic.size and every leap in leaps { leap.last < plans.size }
+fn charge_leaps(settings: Settings, start: Size, leaps: [Leap], edit traffic: List<Traffic>) {
+  proved require every leap in leaps { leap.last < traffic.size }
   proved require every each in traffic { each.jumps.turns <= 1 << 55 }
-  claim traffic.size == old traffic.size and plans.size == old plans.size
+  claim traffic.size == old traffic.size
   claim every end, each in traffic {
     each.reads == (old traffic)[end].reads
       and each.jumps.faults()
         == (old traffic)[end].jumps.faults().plus(leap_faults(settings, start, leaps, end))
   }
-
-  claim are_marked(old plans, plans, start, leaps)
 
   for at, leap in leaps {
     invariant every end, each in traffic {
@@ -212,7 +237,29 @@ fn charge_leaps(
       }
 
       traffic[end].jumps = traffic[end].jumps.plus_turn(settings, leap.pause)
-      plans[end].is_stale = true
+    }
+  }
+}
+
+// Notes what the jumps whose earlier unit is `start` do to the right-hand plans. No page from here
+// or before can face those that are beyond `longest`.
+fn mark_plans(start: Size, longest: Size, leaps: [Leap], edit plans: List<Plans>) {
+  proved require longest < plans.size
+  claim are_marked(old plans, plans, start, longest, leaps)
+
+  for at, leap in leaps {
+    invariant are_marked(old plans, plans, start, longest, leaps[..at])
+
+    spec before = plans
+    for end in start + 1..min(leap.last, longest) + 1 {
+      invariant are_marked(before, plans, start, end - 1, [leap])
+
+      edit facing = plans[end]
+      if facing.right.page.end <= leap.last < facing.reach.longest {
+        facing.standing = :in_doubt
+      } else if facing.standing is :current {
+        facing.standing = :dearer
+      }
     }
   }
 }
@@ -235,56 +282,80 @@ fn best_right_plan(
   }
 
   claim is_best(units, settings, traffic, plans, :right, start, result)
+  claim result.page.start == start and result.page.is_measured(units, settings)
   claim result.cost.has_pages_at_most(2 * (plans.size - start))
 
   if settings.allows_blanks and settings.view is not :single {
-    trials.push(Trial {
-      start,
-      end: start,
-      spare_area: settings.page_area(),
-      is_underfull: false,
-      has_room_for_more: true,
-    })
+    trials.push(blank_page(settings, start))
   }
 
   best_plan(units, settings, traffic, :right, trials, plans)
 }
 
-// Returns each page from `start` that the settings permit, from the shortest to the longest.
-fn allowed_pages(units: [Unit], settings: Settings, start: Size) -> List<Trial> {
+fn blank_page(settings: Settings, start: Size) -> Trial {
+  Trial {
+    start,
+    end: start,
+    spare_area: settings.page_area(),
+    is_underfull: false,
+    has_room_for_more: true,
+  }
+}
+
+fn reach_from(units: [Unit], settings: Settings, start: Size) -> Reach {
   proved require start < units.size and units[start].fits_page(settings)
+  claim result.is_measured(units, settings, start)
+
+  heights = least_heights(units, settings, start)
+  var full = start + heights.size
+  while full > start and settings.is_filled_by(heights[full - 1 - start]) {
+    invariant start <= full <= start + heights.size
+    invariant every end in full..start + heights.size {
+      is_full_enough(units, settings, start, end)
+    }
+
+    full -= 1
+  }
+
+  prove if full > start {
+    every end in start..full { not is_full_enough(units, settings, start, end) }
+  } by {
+    prove fits_in(units, settings, start, full - 1, heights[full - 1 - start])
+    fewer_are_no_fuller(units, settings, start, full - 1)
+  }
+
+  Reach { full, longest: start + heights.size - 1 }
+}
+
+// Returns each page from `start` that the settings permit, from the shortest to the longest.
+fn allowed_pages(units: [Unit], settings: Settings, start: Size, reach: Reach) -> List<Trial> {
+  proved require reach.is_measured(units, settings, start)
   claim result.size > 0
   claim are_allowed(units, settings, :left, start, result)
   claim are_complete(units, settings, :left, start, result)
   claim every trial in result { trial.start == start and trial.is_measured(units, settings) }
 
-  heights = least_heights(units, settings, start)
-  longest = start + heights.size - 1
-  prove fits_in(units, settings, start, longest, heights[longest - start])
-  falls_short = longest < units.size and not settings.is_filled_by(heights[longest - start])
+  Reach { full, longest } = reach
+  falls_short = longest < units.size and longest < full
   early_end = if falls_short { before_marks(units, start, longest) } else { longest }
   proof early_end_is_found(units, settings, start, longest, early_end)
 
   var trials = List<Trial>(), spare_area = settings.page_area()
-  for count in 1..heights.size {
-    invariant spare_area
-      == settings.page_width * settings.page_height - area(units, start, start + count - 1)
+  for end in start + 1..longest + 1 {
+    invariant spare_area == settings.page_width * settings.page_height - area(units, start, end - 1)
 
-    proof area_fits(units, settings, start, start + count, settings.page_height)
-    unit = units[start + count - 1]
+    proof area_fits(units, settings, start, end, settings.page_height)
+    unit = units[end - 1]
     spare_area -= u64(unit.width) * u64(unit.height)
 
     // The longest page is always allowed, so there's always a layout.
-    is_longest = start + count == longest
-    prove fits_in(units, settings, start, start + count, heights[count])
-    is_full = settings.is_filled_by(heights[count])
-    if is_longest or is_full or start + count == early_end {
+    if end == longest or end >= full or end == early_end {
       trials.push(Trial {
         start,
-        end: start + count,
+        end,
         spare_area,
-        is_underfull: not is_full,
-        has_room_for_more: not is_longest,
+        is_underfull: end < full,
+        has_room_for_more: end < longest,
       })
     }
   }
@@ -317,14 +388,14 @@ fn best_plan(
   plans: [Plans],
 ) -> Plan {
   proved require are_short(plans) and every trial in trials { trial.is_measured(units, settings) }
-  claim result.next_end == plans[result.end].on(settings.view.side_after(side)).end
+  claim result.next_end == plans[result.page.end].on(settings.view.side_after(side)).page.end
   claim trials.any(
-    trial => trial.end == result.end
+    trial => trial == result.page
       and result.cost.faults()
         == faults_from(units, settings, traffic, plans, side, trial.start, trial.end)
   )
   claim result.cost.has_pages_at_most(
-    plans[result.end].on(settings.view.side_after(side)).cost.pages + 1
+    plans[result.page.end].on(settings.view.side_after(side)).cost.pages + 1
   )
   claim every trial in trials {
     result.cost.faults()
@@ -337,12 +408,12 @@ fn best_plan(
     invariant (best is none) == (at == 0)
     invariant if best is some(found) {
       trials.any(
-        each => each.end == found.end
+        each => each == found.page
           and found.cost.faults()
             == faults_from(units, settings, traffic, plans, side, each.start, each.end)
       )
-        and found.next_end == plans[found.end].on(next_side).end
-        and found.cost.has_pages_at_most(plans[found.end].on(next_side).cost.pages + 1)
+        and found.next_end == plans[found.page.end].on(next_side).page.end
+        and found.cost.has_pages_at_most(plans[found.page.end].on(next_side).cost.pages + 1)
         and every tried in trials[..at] {
           found.cost.faults().is_no_worse_than(
             faults_from(units, settings, traffic, plans, side, tried.start, tried.end)
@@ -353,7 +424,7 @@ fn best_plan(
     rest = plans[trial.end].on(next_side)
     cost = cost_with(units, settings, side, trial, traffic[trial.end], rest.cost)
     if best is some(plan) and plan.cost.is_below(cost) { continue }
-    best = Plan { end: trial.end, next_end: rest.end, cost }
+    best = Plan { page: trial, next_end: rest.page.end, cost }
   }
 
   best else panic("every unit fits on a page")

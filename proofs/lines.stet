@@ -107,6 +107,26 @@ proof fn one_fewer_fits(units: [Unit], settings: Settings, start: Int, end: Int,
   }
 }
 
+proof fn all_but_first_fit(units: [Unit], settings: Settings, start: Int, end: Int, room: Int) {
+  require start < end, fits_in(units, settings, start, end, room)
+  decreases end - start
+  claim fits_in(units, settings, start + 1, end, room)
+
+  prove every cut in start..end {
+    if is_line(units, settings, cut, end)
+        and fits_in(units, settings, start, cut, room - tallest(units, cut, end)) {
+      fits_in(units, settings, start + 1, end, room)
+    }
+  } by {
+    if start < cut {
+      all_but_first_fit(units, settings, start, cut, room - tallest(units, cut, end))
+    } else if start + 1 < end {
+      prove is_line(units, settings, start + 1, end)
+      prove fits_in(units, settings, start + 1, start + 1, room - tallest(units, start + 1, end))
+    }
+  }
+}
+
 proof fn no_more_fit(units: [Unit], settings: Settings, start: Int, end: Int) {
   require start <= end, not fits_on_page(units, settings, start, end)
   claim every later in end..units.size + 1 { not fits_on_page(units, settings, start, later) }

@@ -35,6 +35,26 @@ spec fn Trial.is_measured(self, units: [Unit], settings: Settings) -> Bool {
     and @has_room_for_more == fits_on_page(units, settings, @start, @end + 1)
 }
 
+spec fn Reach.is_measured(self, units: [Unit], settings: Settings, start: Int) -> Bool {
+  0 <= start < @longest <= units.size
+    and (every end in start..units.size + 1 {
+      fits_on_page(units, settings, start, end) == (end <= @longest)
+    })
+    and every end in start..@longest + 1 {
+      is_full_enough(units, settings, start, end) == (end >= @full)
+    }
+}
+
+// Whether the plans from `start` on have the right reach, and the measures of their right-hand
+// page.
+spec fn are_measured(units: [Unit], settings: Settings, plans: [Plans], start: Int) -> Bool {
+  plans.size == units.size + 1 and start >= 0 and every at in start..units.size {
+    plans[at].reach.is_measured(units, settings, at)
+      and plans[at].right.page.start == at
+      and plans[at].right.page.is_measured(units, settings)
+  }
+}
+
 spec fn is_before_marks(units: [Unit], start: Int, end: Int, cut: Int) -> Bool {
   0 <= start <= cut <= end <= units.size
     and (cut == start or not units[cut - 1].keeps_with_next)
@@ -111,8 +131,9 @@ spec fn is_best(
   start: Int,
   plan: Plan,
 ) -> Bool {
-  is_allowed_page(units, settings, side is :right, start, plan.end)
-    and plan.cost.faults() == faults_from(units, settings, traffic, plans, side, start, plan.end)
+  is_allowed_page(units, settings, side is :right, start, plan.page.end)
+    and plan.cost.faults()
+      == faults_from(units, settings, traffic, plans, side, start, plan.page.end)
     and every end in start..=units.size {
       if is_allowed_page(units, settings, side is :right, start, end) {
         plan.cost.faults()
@@ -298,7 +319,7 @@ spec fn is_least(
   start: Int,
   plan: Plan,
 ) -> Bool {
-  is_best_end(units, settings, route, side, opened, start, plan.end)
+  is_best_end(units, settings, route, side, opened, start, plan.page.end)
     and plan.cost.faults() == least_faults(units, settings, route, side, opened, start)
 }
 
@@ -311,8 +332,8 @@ spec fn is_least_spread(
   plan: Plan,
 ) -> Bool {
   is_least(units, settings, route, :left, start, start, plan)
-    and (plan.end == units.size
-      or is_best_end(units, settings, route, :right, start, plan.end, plan.next_end))
+    and (plan.page.end == units.size
+      or is_best_end(units, settings, route, :right, start, plan.page.end, plan.next_end))
 }
 
 // Whether the plans for the page after a turn are the best, from `start` on.
@@ -327,7 +348,7 @@ spec fn are_openings_best(
     and start >= 0
     and plans[units.size].left.cost.faults() == Faults {}
     and plans[units.size].right.cost.faults() == Faults {}
-    and not plans[units.size].is_stale
+    and plans[units.size].standing is :current
     and every at in start..units.size {
       if settings.view is :single {
         is_least(units, settings, route, :right, at, at, plans[at].right)
@@ -337,8 +358,24 @@ spec fn are_openings_best(
     }
 }
 
-// Whether the right-hand plans from `start` on are stale, or else the best to face a page that
-// starts at `opened`.
+// Whether a right-hand plan is as good as its standing says, to face a page that starts at
+// `opened`.
+spec fn Plans.stands(
+  self,
+  units: [Unit],
+  settings: Settings,
+  route: [Passage],
+  opened: Int,
+  start: Int,
+) -> Bool {
+  match @standing {
+    :current => is_least(units, settings, route, :right, opened, start, @right)
+    :dearer => is_best_end(units, settings, route, :right, opened, start, @right.page.end)
+    :in_doubt => true
+  }
+}
+
+// The same, for all of those from `start` on that such a page could face.
 spec fn are_facing_best(
   units: [Unit],
   settings: Settings,
@@ -349,17 +386,33 @@ spec fn are_facing_best(
 ) -> Bool {
   plans.size == units.size + 1 and start >= 0 and every at in start..units.size {
     settings.view is :single
-      or plans[at].is_stale
-      or is_least(units, settings, route, :right, opened, at, plans[at].right)
+      or not fits_on_page(units, settings, opened, at)
+      or plans[at].stands(units, settings, route, opened, at)
   }
 }
 
-// Whether the plans have only changed by going stale, where these jumps cross.
-spec fn are_marked(before: [Plans], plans: [Plans], start: Int, leaps: [Leap]) -> Bool {
+// Whether only the plans up to `longest` have changed, and only in their standing, as these jumps
+// call for.
+spec fn are_marked(
+  before: [Plans],
+  plans: [Plans],
+  start: Int,
+  longest: Int,
+  leaps: [Leap],
+) -> Bool {
   plans.size == before.size and every at, each in plans {
+    is_near = start < at <= longest
+    is_crossed = is_near and leaps.any(leap => at <= leap.last)
+    could_gain = is_near
+      and leaps.any(
+        leap => at <= leap.last and each.right.page.end <= leap.last < each.reach.longest
+      )
+
     each.left == before[at].left
       and each.right == before[at].right
-      and each.is_stale == (before[at].is_stale or leaps.any(leap => start < at <= leap.last))
+      and each.reach == before[at].reach
+      and (each.standing is :current) == (before[at].standing is :current and not is_crossed)
+      and (each.standing is :in_doubt) == (before[at].standing is :in_doubt or could_gain)
   }
 }
 
@@ -372,8 +425,9 @@ proof fn plan_is_least(
   start: Int,
   plan: Plan,
 ) {
-  require is_allowed_page(units, settings, side is :right, start, plan.end)
-  require plan.cost.faults() == least_with(units, settings, route, side, opened, start, plan.end)
+  require is_allowed_page(units, settings, side is :right, start, plan.page.end)
+  require plan.cost.faults()
+    == least_with(units, settings, route, side, opened, start, plan.page.end)
   require every end in start..=units.size {
     if is_allowed_page(units, settings, side is :right, start, end) {
       plan.cost.faults()
@@ -383,7 +437,7 @@ proof fn plan_is_least(
 
   claim is_least(units, settings, route, side, opened, start, plan)
 
-  least_is_least(units, settings, route, side, opened, start, plan.end)
+  least_is_least(units, settings, route, side, opened, start, plan.page.end)
 }
 
 proof fn right_plan_is_least(
@@ -406,6 +460,29 @@ proof fn right_plan_is_least(
   plan_is_least(units, settings, route, :right, opened, start, plan)
 }
 
+proof fn renewed_plan_is_least(
+  units: [Unit],
+  settings: Settings,
+  route: [Passage],
+  traffic: [Traffic],
+  plans: [Plans],
+  opened: Int,
+  start: Int,
+  plan: Plan,
+) {
+  require settings.view is not :single, is_traffic(units, settings, route, traffic, opened)
+  require are_openings_best(units, settings, route, plans, start), start < units.size
+  require is_best(units, settings, traffic, plans, :right, start, plan)
+    or (is_best_end(units, settings, route, :right, opened, start, plan.page.end)
+      and plan.cost.faults()
+        == faults_from(units, settings, traffic, plans, :right, start, plan.page.end))
+  claim is_least(units, settings, route, :right, opened, start, plan)
+
+  if is_best(units, settings, traffic, plans, :right, start, plan) {
+    right_plan_is_least(units, settings, route, traffic, plans, opened, start, plan)
+  }
+}
+
 proof fn left_plan_is_least(
   units: [Unit],
   settings: Settings,
@@ -420,64 +497,84 @@ proof fn left_plan_is_least(
   require are_openings_best(units, settings, route, plans, start + 1)
   require are_facing_best(units, settings, route, plans, start, start + 1)
   require are_complete(units, settings, :left, start, trials)
-  require every trial in trials { trial.end < plans.size and not plans[trial.end].is_stale }
+  require every trial in trials {
+    trial.end < plans.size and plans[trial.end].standing is :current
+  }
+
   require is_best(units, settings, traffic, plans, :left, start, plan)
-  require plan.next_end == plans[plan.end].right.end
+  require plan.next_end == plans[plan.page.end].right.page.end
   claim is_least_spread(units, settings, route, start, plan)
 
   plan_is_least(units, settings, route, :left, start, start, plan)
 }
 
-// A right-hand plan isn't affected by jumps that stop short of its page.
-proof fn stays_least(
+// A right-hand page stays the best if no longer one would have any of the new jumps in view.
+proof fn stays_best(
   units: [Unit],
   settings: Settings,
   route: [Passage],
   opened: Int,
   start: Int,
-  plan: Plan,
+  best: Int,
+  reach: Reach,
 ) {
-  require is_least(units, settings, route, :right, opened + 1, start, plan)
-  require every leap in leaps_from(route, opened, route.size) { leap.last < start }
-  claim is_least(units, settings, route, :right, opened, start, plan)
+  require opened < start, reach.is_measured(units, settings, start)
+  require is_best_end(units, settings, route, :right, opened + 1, start, best)
+  require every leap in leaps_from(route, opened, route.size) {
+    not (best <= leap.last < reach.longest)
+  }
 
+  claim is_best_end(units, settings, route, :right, opened, start, best)
+  claim if leaps_from(route, opened, route.size).all(leap => leap.last < start) {
+    least_faults(units, settings, route, :right, opened, start)
+      == least_faults(units, settings, route, :right, opened + 1, start)
+  }
+
+  leaps = leaps_from(route, opened, route.size)
   prove every end in start..=units.size {
     least_with(units, settings, route, :right, opened, start, end)
       == least_with(units, settings, route, :right, opened + 1, start, end)
+        .plus(leap_faults(settings, opened, leaps, end))
   } by {
     leaps_add_up(settings, route, opened, end, route.size)
   }
 
   prove every end in start..=units.size {
     if is_allowed_page(units, settings, true, start, end) {
-      plan.cost.faults()
+      least_with(units, settings, route, :right, opened, start, best)
         .is_no_worse_than(least_with(units, settings, route, :right, opened, start, end))
     }
   } by {
     least_is_least(units, settings, route, :right, opened + 1, start, end)
+    more_leaps_cost_more(settings, opened, leaps, best, end)
   }
 
-  plan_is_least(units, settings, route, :right, opened, start, plan)
+  least_is_least(units, settings, route, :right, opened, start, best)
 }
 
-proof fn fresh_plans_stay_best(
+proof fn marked_plans_stand(
   units: [Unit],
   settings: Settings,
   route: [Passage],
   before: [Plans],
   plans: [Plans],
   start: Int,
+  reach: Reach,
 ) {
+  require settings.view is not :single, reach.is_measured(units, settings, start)
   require are_facing_best(units, settings, route, before, start + 1, start + 1)
-  require are_marked(before, plans, start, leaps_from(route, start, route.size))
+  require are_measured(units, settings, before, start + 1)
+  require are_marked(before, plans, start, reach.longest, leaps_from(route, start, route.size))
   claim are_facing_best(units, settings, route, plans, start, start + 1)
+  claim are_measured(units, settings, plans, start + 1)
 
   prove every at in start + 1..units.size {
-    if settings.view is not :single and not plans[at].is_stale {
-      is_least(units, settings, route, :right, start, at, plans[at].right)
+    if fits_on_page(units, settings, start, at) and plans[at].standing is not :in_doubt {
+      plans[at].stands(units, settings, route, start, at)
     }
   } by {
-    stays_least(units, settings, route, start, at, plans[at].right)
+    all_but_first_fit(units, settings, start, at, settings.page_height)
+    stays_best(units, settings, route, start, at, plans[at].right.page.end, plans[at].reach)
   }
 }
 

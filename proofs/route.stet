@@ -150,6 +150,21 @@ spec fn leap_faults(settings: Settings, start: Int, leaps: [Leap], end: Int) -> 
   if start < end <= leap.last { earlier.plus(jump_faults(settings, leap.pause)) } else { earlier }
 }
 
+// A break costs no less than another if it's crossed by every leap that crosses that one.
+proof fn more_leaps_cost_more(settings: Settings, start: Int, leaps: [Leap], end: Int, other: Int) {
+  require every leap in leaps {
+    if start < end <= leap.last { start < other <= leap.last }
+  }
+
+  decreases leaps.size
+  claim leap_faults(settings, start, leaps, end)
+    .is_no_worse_than(leap_faults(settings, start, leaps, other))
+
+  if leaps.size > 0 {
+    more_leaps_cost_more(settings, start, leaps[..leaps.size - 1], end, other)
+  }
+}
+
 proof fn leaps_add_up(settings: Settings, route: [Passage], start: Int, end: Int, count: Int) {
   decreases count
   claim charged_faults(settings, route, start, end, count)
