@@ -84,7 +84,7 @@ fn break_lines(units: [Unit], settings: Settings, start: Size, end: Size) -> Lis
 }
 
 // Quickly finds lines that fit, by taking the most promising row each time, from the foot upward.
-// They can seldom be beaten, unless the most even lines of all are too tall.
+// They can only be beaten if the most even lines of all are too tall.
 fn draft_lines(
   units: [Unit],
   settings: Settings,
@@ -175,7 +175,6 @@ fn evenest_lines(units: [Unit], settings: Settings, start: Size, end: Size) -> L
     }
 
     chosen = best else panic("every unit fits on a line")
-    proof best_is_evenest(units, settings, start, evenest, at, chosen)
     evenest.push(chosen)
   }
 

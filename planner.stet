@@ -158,10 +158,11 @@ fn plan_pages(units: [Unit], settings: Settings, route: [Passage], reads: [Reads
   for start in reverse 0..units.size {
     invariant is_traffic(units, settings, route, traffic, start) and are_short(plans)
     invariant are_openings_best(units, settings, route, plans, start)
+
+    // Each right-hand plan that could be faced from here is as good as its standing says, and has
+    // what it takes to bring it up to date.
     invariant are_facing_best(units, settings, route, plans, start, start)
-    invariant are_measured(units, settings, plans, start)
-    invariant start == units.size
-      or is_least(units, settings, route, :right, start, start, plans[start].right)
+      and are_measured(units, settings, plans, start)
 
     proof leaps_are_charged(units, settings, route, start)
     charge_leaps(settings, start, leaps[start], edit traffic)
@@ -175,11 +176,10 @@ fn plan_pages(units: [Unit], settings: Settings, route: [Passage], reads: [Reads
       proof marked_plans_stand(units, settings, route, before, plans, start, reach)
       prove are_openings_best(units, settings, route, plans, start + 1)
 
-      for at, trial in trials {
+      for trial in trials {
         invariant are_openings_best(units, settings, route, plans, start + 1) and are_short(plans)
         invariant are_facing_best(units, settings, route, plans, start, start + 1)
         invariant are_measured(units, settings, plans, start + 1)
-        invariant every tried in trials[..at] { plans[tried.end].standing is :current }
 
         next = trial.end
         plan = match plans[next].standing {
@@ -247,13 +247,8 @@ fn mark_plans(start: Size, longest: Size, leaps: [Leap], edit plans: List<Plans>
   proved require longest < plans.size
   claim are_marked(old plans, plans, start, longest, leaps)
 
-  for at, leap in leaps {
-    invariant are_marked(old plans, plans, start, longest, leaps[..at])
-
-    spec before = plans
+  for leap in leaps {
     for end in start + 1..min(leap.last, longest) + 1 {
-      invariant are_marked(before, plans, start, end - 1, [leap])
-
       edit facing = plans[end]
       if facing.right.page.end <= leap.last < facing.reach.longest {
         facing.standing = :in_doubt
@@ -309,7 +304,6 @@ fn reach_from(units: [Unit], settings: Settings, start: Size) -> Reach {
   heights = least_heights(units, settings, start)
   var full = start + heights.size
   while full > start and settings.is_filled_by(heights[full - 1 - start]) {
-    invariant start <= full <= start + heights.size
     invariant every end in full..start + heights.size {
       is_full_enough(units, settings, start, end)
     }

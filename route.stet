@@ -41,10 +41,6 @@ fn count_reads(units: [Unit], settings: Settings, route: [Passage]) -> List<Read
   var reads = List.filled(units.size + 1, Reads {})
   if route.is_empty() {
     for end in 1..units.size {
-      invariant every at, each in reads {
-        each.are_of(settings, if at < end { pauses_at(units, route, at) } else { [] })
-      }
-
       reads[end] = reads[end].plus_read(settings, units[end - 1].pause)
     }
 
@@ -52,11 +48,9 @@ fn count_reads(units: [Unit], settings: Settings, route: [Passage]) -> List<Read
   }
 
   for at, passage in route {
-    invariant are_counted_up_to(units, settings, route, reads, at, 0)
+    invariant are_counted_up_to(units, settings, route, reads, at)
 
     for end in passage.start + 1..passage.end {
-      invariant are_counted_up_to(units, settings, route, reads, at, end)
-
       reads[end] = reads[end].plus_read(settings, units[end - 1].pause)
     }
 

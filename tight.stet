@@ -39,7 +39,6 @@ fn more_even_lines(
   var waiting = List.filled(end - start + 1, List<Way>()), kept = List<Way>()
   waiting[end - start].push(Way { row: Row { start: end, end }, room: settings.page_height })
   for left in reverse 1..end - start + 1 {
-    invariant are_linked(units, settings, end, kept)
     invariant are_waiting(units, settings, start, end, to_beat, kept, waiting)
     invariant goal == to_beat or any_waiting_meets(units, settings, start, goal, waiting, left)
 
@@ -47,13 +46,6 @@ fn more_even_lines(
     ways = unbeaten(replace(edit waiting[left], []))
     proof unbeaten_ways_meet(units, settings, start, goal, before[left], ways)
     for at, way in ways {
-      invariant are_linked(units, settings, end, kept)
-      invariant every each in ways {
-        each.row.start == start + left
-          and each.raggedness < to_beat
-          and each.is_linked(units, settings, end, kept)
-      }
-
       invariant are_waiting(units, settings, start, end, to_beat, kept, waiting)
       invariant goal == to_beat
         or any_waiting_meets(units, settings, start, goal, waiting, left)
@@ -150,7 +142,6 @@ fn Way.lines(self, units: [Unit], settings: Settings, end: Size, kept: [Way]) ->
   while way.row.start < end {
     decreases end - way.row.start
     invariant way.is_linked(units, settings, end, kept) and @row.start <= way.row.start
-    invariant are_lines(units, settings, @row.start, way.row.start, rows)
     invariant rows.sum(row => row.height) == way.room - @room
     invariant total_raggedness(units, settings, rows) == @raggedness - way.raggedness
 

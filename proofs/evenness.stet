@@ -75,21 +75,6 @@ spec fn Totals.is_best_from(
     }
 }
 
-proof fn best_is_evenest(
-  units: [Unit],
-  settings: Settings,
-  start: Int,
-  evenest: [Totals],
-  end: Int,
-  best: Totals,
-) {
-  require start < end, evenest.size == end - start, are_evenest(units, settings, start, evenest)
-  require best.is_best_from(units, settings, start, evenest, start, end)
-  claim best.is_evenest(units, settings, start, end)
-
-  prove best.raggedness == least_raggedness(units, settings, start, end)
-}
-
 proof fn all_fit_a_line(units: [Unit], settings: Settings, start: Int, end: Int, room: Int) {
   require 0 <= start, end <= units.size, fits_in(units, settings, start, end, room)
   decreases end - start

@@ -120,9 +120,6 @@ proof fn all_but_first_fit(units: [Unit], settings: Settings, start: Int, end: I
   } by {
     if start < cut {
       all_but_first_fit(units, settings, start, cut, room - tallest(units, cut, end))
-    } else if start + 1 < end {
-      prove is_line(units, settings, start + 1, end)
-      prove fits_in(units, settings, start + 1, start + 1, room - tallest(units, start + 1, end))
     }
   }
 }

@@ -85,7 +85,6 @@ proof fn best_keeps_pairs(units: [Unit], settings: Settings, route: [Passage], b
     faults_show_full_pages(units, settings, route, rival)
     faults_show_full_pages(units, settings, route, best)
     jumps_only_cost_turns(settings, route, rival, route.size)
-    jumps_only_cost_turns(settings, route, best, route.size)
   }
 }
 

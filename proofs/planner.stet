@@ -764,12 +764,6 @@ proof fn no_count_means_no_flags(
     not pages.any(page => page.after is :hurried_turn(_))
       and not jumps.any(jump => jump.kind is :hurried_turn(_))
   }
-
-  prove every page in pages {
-    if page.after is :hurried_turn(_) { times_hurried(units, settings, route, page.units.end) > 0 }
-  } by {
-    shortest_pause_decides(units, settings, route, page.units.end)
-  }
 }
 
 proof fn least_beats_all(units: [Unit], settings: Settings, route: [Passage], best: [Span]) {

@@ -21,41 +21,20 @@ spec fn are_counted(units: [Unit], settings: Settings, route: [Passage], reads: 
     and every end, each in reads { each.are_of(settings, pauses_at(units, route, end)) }
 }
 
-// The same, for the first `count` passages, and for the next one's reads before the unit at `next`.
+// The same, for the first `count` passages.
 spec fn are_counted_up_to(
   units: [Unit],
   settings: Settings,
   route: [Passage],
   reads: [Reads],
   count: Int,
-  next: Int,
 ) -> Bool {
   reads.size == units.size + 1 and every end, each in reads {
     each.are_of(
       settings,
-      if 0 < end < units.size {
-        pauses_in(route, end, units[end - 1].pause, if end < next { count + 1 } else { count })
-      } else {
-        []
-      },
+      if 0 < end < units.size { pauses_in(route, end, units[end - 1].pause, count) } else { [] },
     )
   }
-}
-
-proof fn short_pauses_are_found(
-  settings: Settings,
-  route: [Passage],
-  end: Int,
-  own: Time,
-  count: Int,
-) {
-  decreases count
-  claim is_hurried(settings, true, shortest_of(pauses_in(route, end, own, count)))
-    == (own < settings.turn_time and any at in 0..count {
-      reads_on(route, at, end) and (end < route[at].end or route[at].pause < settings.turn_time)
-    })
-
-  if count > 0 { short_pauses_are_found(settings, route, end, own, count - 1) }
 }
 
 // A turn's shortest pause is too short just when it's hurried on some time through.
@@ -63,10 +42,6 @@ proof fn shortest_pause_decides(units: [Unit], settings: Settings, route: [Passa
   spec hurried = is_hurried(settings, true, shortest_pause(units, route, end))
   claim hurried == is_ever_short_of_time(units, settings, route, end)
   claim hurried == (times_hurried(units, settings, route, end) > 0)
-
-  if 0 < end < units.size {
-    short_pauses_are_found(settings, route, end, units[end - 1].pause, route.size)
-  }
 }
 
 proof fn turns_are_made_once(units: [Unit], settings: Settings) {

@@ -308,6 +308,7 @@ proof fn totals_agree(units: [Unit], settings: Settings, rows: [Row]) {
   require every row in rows { row.start < row.end and row.is_measured(units, settings) }
   decreases rows.size
   claim rows.sum(row => row.raggedness(units, settings)) == total_raggedness(units, settings, rows)
+  claim 0 <= total_raggedness(units, settings, rows) <= rows.size * (1 << 64)
 
   if rows.size > 0 { totals_agree(units, settings, rows[..rows.size - 1]) }
 }
