@@ -192,7 +192,7 @@ Very large pages are slow: 40,000 words on one page took 20 s, and 4,000 units o
 Where a page is too tight for the most even lines of all, the package searches for the best that fit.
 That's quick on real material, but contrived sizes can make it slow, and use up memory. For each unit
 on the page, it may keep as many partial answers as `page_height` has steps. That takes a page where
-very many breaks each trade height for evenness at the same rate. One with 20 such breaks took 0.1 s
+many line breaks each trade height for evenness at the same rate. One with 20 such breaks took 0.1 s
 and 70 MB, one with 24 took 1.5 s and 860 MB, and one with 30 ran out of memory. So if sizes come from
 someone that you don't trust, measure heights on a coarse scale, and limit the units on a page.
 
