@@ -1,5 +1,5 @@
 // Compares the package with a search through every layout. The search is written from the rules in
-// NOTES.md, and calls nothing of the package's.
+// README.md and NOTES.md, and calls nothing of the package's.
 import pageturns {
   Break, InvalidPassage, Jump, JumpKind, Layout, Page, Passage, Settings, Span, Unit, UnitTooLarge,
   View, paginate, paginate_route,
