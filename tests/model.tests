@@ -6,6 +6,7 @@ import pageturns {
 }
 import random
 import ./plain
+import ./random_pieces { random_route, random_settings, random_unit }
 
 test "small pieces keep every rule, and no layout is better" (seed: u64) {
   var rng = random.new(seed)
@@ -111,43 +112,6 @@ test "any material is refused for an oversized unit, or else laid out" (
 
 fn is_within(passage: Passage, units: [Unit]) -> Bool {
   passage.start < passage.end and passage.end <= units.size
-}
-
-fn random_settings(edit rng: random.Rng) -> Settings {
-  Settings {
-    page_width: 1 + rng.below(6),
-    page_height: 1 + rng.below(6),
-    turn_time: rng.below(5) * 1s,
-    view: View.all[rng.below(3)],
-    min_fullness: rng.below(11) * 10,
-    allows_blanks: rng.below(3) > 0,
-    max_preview: rng.below(4),
-  }
-}
-
-fn random_unit(edit rng: random.Rng, settings: Settings) -> Unit {
-  Unit {
-    width: rng.below(settings.page_width + 1),
-    height: rng.below(settings.page_height + 1),
-    pause: rng.below(4) * 1s,
-    ends_line: rng.below(5) == 0,
-    keeps_with_next: rng.below(4) == 0,
-  }
-}
-
-fn random_route(edit rng: random.Rng, size: Int) -> List<Passage> {
-  var route = List<Passage>()
-  for _ in 0..=rng.below(7) {
-    reached = route.last()?.end else 0
-    start = if reached < size and rng.below(4) == 0 { reached } else { rng.below(size) }
-    route.push(Passage {
-      start,
-      end: start + 1 + rng.below(size - start),
-      pause: rng.below(4) * 1s,
-    })
-  }
-
-  route
 }
 
 fn expect_rules(units: [Unit], settings: Settings, route: [Passage], layout: Layout) {
