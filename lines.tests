@@ -1,8 +1,6 @@
-const card = Settings { page_width: 10, page_height: 6, turn_time: 2s }
+import ./tests/sketches { sized }
 
-fn sized(sizes: [(Length, Length)]) -> List<Unit> {
-  sizes.map(((width, height)) => Unit { width, height })
-}
+const card = Settings { page_width: 10, page_height: 6, turn_time: 2s }
 
 test "the heights stop at the first unit that doesn't fit on the page" {
   units = List.filled(9, Unit { width: 5, height: 2 })

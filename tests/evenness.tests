@@ -1,10 +1,7 @@
 // Compares each page's lines with a search through every way to break them.
 import pageturns { Page, Settings, Span, Unit, paginate }
 import random
-
-fn sized(sizes: [(Int, Int)]) -> List<Unit> {
-  sizes.map(((width, height)) => Unit { width, height })
-}
+import ./sketches { sized }
 
 // Where each line ends, for units that take one page.
 fn line_ends(units: [Unit], width: Int, height: Int) -> List<Int> {

@@ -5,7 +5,7 @@ import ./sketches { bars, booklet, play, sheet, sketch, spreads }
 test "a hurried turn counts each time that it's made" {
   var units = bars(7, 0s)
   (units[2].pause, units[3].pause) = (1.5s, 1s)
-  expect sketch(units, sheet, []) == "1-3(4-4) !500ms 4-7"
+  expect sketch(units, sheet) == "1-3(4-4) !500ms 4-7"
   expect sketch(units, sheet, [play(1, 4, 3s), play(3, 7)]) == "1-4 !1s 5-7, 1 to 1 in_view"
 }
 
@@ -58,7 +58,7 @@ test "a jump has only its passage's pause, and not its last unit's" {
 }
 
 test "pages are arranged so that a repeat needs no turn, even if there's time for one" {
-  expect sketch(bars(8, 3s), sheet, []) == "1-4 / 5-8"
+  expect sketch(bars(8, 3s), sheet) == "1-4 / 5-8"
   expect sketch(bars(8, 3s), sheet, [play(1, 6, each(0s, 3s)), play(4, 8)])
     == "1-3 / 4-7 / 8-8, 2 to 2 in_view"
 }
@@ -81,7 +81,7 @@ test "a blank page is worth a hurried jump, but not one that has time for its tu
 test "a right-hand page takes in the end of a repeat that starts on the page that it faces" {
   var units = bars(10, 0s)
   (units[5].pause, units[6].pause) = (1.5s, 1s)
-  expect sketch(units, spreads, []) == "1-3 | 4-6(7-7) !500ms 7-10"
+  expect sketch(units, spreads) == "1-3 | 4-6(7-7) !500ms 7-10"
   expect sketch(units, spreads, [play(1, 7), play(1, 1), play(7, 10)])
     == "1-4 | 5-7(8-8) !1s 8-10, 2 to 1 in_view, 1 to 2 in_view"
 }
@@ -138,5 +138,5 @@ test "the repeat in README.md is laid out as it shows" {
   settings = Settings { page_width: 180, page_height: 250, turn_time: 2s }
   expect sketch(units, settings, [play(1, 18), play(11, 16, 3s), play(19, 24)])
     == "1-10 / 11-24, 2 to 2 in_view, 2 to 2 in_view"
-  expect sketch(units, settings, []) == "1-16 / 17-24"
+  expect sketch(units, settings) == "1-16 / 17-24"
 }
