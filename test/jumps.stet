@@ -1,18 +1,11 @@
 // Checks that jumps don't make large pages much slower to plan. Each time is compared with that for
 // the same units with no route, so that the machine's speed doesn't matter.
-import pageturns { Layout, Passage, Settings, Unit, View, paginate_route }
+import pageturns { Layout, Passage, Settings, Unit, View }
 import random
+import /tests/timing { a4, timed }
 
-const a4 = Settings { page_width: 1800, page_height: 2600, turn_time: 2s }
-
-fn timed(units: [Unit], settings: Settings, route: [Passage]) -> (Layout, Duration) {
-  began = Clock.monotonic()
-  layout = paginate_route(units, settings, route)
-  (layout, Clock.monotonic() - began)
-}
-
-// A busy machine can hold up any one call, so a slow one gets two more tries.
-fn lay_out(name: Str, units: [Unit], settings: Settings, route: [Passage]) -> Layout {
+// Returns the layout. A busy machine can hold up any one call, so a slow one gets two more tries.
+fn check_slowdown(name: Str, units: [Unit], settings: Settings, route: [Passage]) -> Layout {
   for _ in 0..3 {
     (_, straight) = timed(units, settings, [])
     (layout, taken) = timed(units, settings, route)
@@ -69,19 +62,19 @@ fn main() {
       start = min(quarter * 1000, 3980)
       refrain = Passage { start, end: start + 20, pause: rng.below(4) * 1s }
       words = random_words(edit rng, 4000)
-      _ = lay_out("a refrain at {start}", words, settings, with_refrain(4000, refrain, 20))
+      _ = check_slowdown("a refrain at {start}", words, settings, with_refrain(4000, refrain, 20))
     }
 
     for reach in [100, 500, 1000, 4000] {
       route = with_detours(edit rng, 4000, 100, reach)
-      _ = lay_out("detours of {reach}", random_words(edit rng, 4000), settings, route)
+      _ = check_slowdown("detours of {reach}", random_words(edit rng, 4000), settings, route)
     }
   }
 
   song = List.filled(10_000, Unit { width: 45, height: 65 })
   route = with_refrain(song.size, Passage { start: 9950, end: 10_000 }, 50)
   for view in View.all {
-    pages = lay_out("a song", song, Settings { ..a4, view }, route).pages
+    pages = check_slowdown("a song", song, Settings { ..a4, view }, route).pages
     ends = pages.map(page => page.units.end)
     if view is :spreads and ends != [1150, 2300, 3425, 4550, 5675, 6800, 8400, 10_000] {
       panic("the song's pages end at {ends}")
@@ -95,6 +88,6 @@ fn main() {
   })
 
   for view in View.all {
-    _ = lay_out("1,000 random jumps", speech, Settings { ..a4, view }, shuffled)
+    _ = check_slowdown("1,000 random jumps", speech, Settings { ..a4, view }, shuffled)
   }
 }

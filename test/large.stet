@@ -1,14 +1,14 @@
 // Lays out far more material than one performance has, and reports how long each kind takes.
 // The start of each kind is also laid out by itself, and compared with the plain planner's best.
-import pageturns { Layout, Passage, Settings, Unit, View, paginate_route }
+import pageturns { Passage, Settings, Unit, View, paginate_route }
 import random
 import /tests/plain
+import /tests/timing { a4, timed }
 
-// Returns the time that it took.
-fn lay_out(name: Str, units: [Unit], settings: Settings, route: [Passage] = []) -> Duration {
-  began = Clock.monotonic()
-  Layout { pages, jumps } = paginate_route(units, settings, route)
-  taken = Clock.monotonic() - began
+// Checks that each unit is set once and in order. Returns the time that the layout took.
+fn check_order(name: Str, units: [Unit], settings: Settings, route: [Passage] = []) -> Duration {
+  (layout, taken) = timed(units, settings, route)
+  (pages, jumps) = (layout.pages, layout.jumps)
   Console.print("{units.size} {name}: {pages.size} pages and {jumps.size} jumps in {taken}")
 
   var next = 0
@@ -44,7 +44,7 @@ fn with_repeats(edit rng: random.Rng, size: Int) -> List<Passage> {
 
 fn main() {
   var rng = random.new(1)
-  a4 = Settings { page_width: 1800, page_height: 2600, turn_time: 2s, view: :booklet }
+  a4_booklet = Settings { ..a4, view: :booklet }
 
   bars = List.filled_by(100_000, _ => Unit {
     width: 150 + rng.below(350),
@@ -52,8 +52,8 @@ fn main() {
     pause: if rng.below(20) == 0 { 4s } else { 0s },
   })
 
-  _ = lay_out("bars", bars, a4)
-  compare("bars", bars[..5000], a4)
+  _ = check_order("bars", bars, a4_booklet)
+  compare("bars", bars[..5000], a4_booklet)
 
   words = List.filled_by(100_000, _ => Unit {
     width: 40 + rng.below(160),
@@ -62,11 +62,11 @@ fn main() {
     ends_line: rng.below(100) == 0,
   })
 
-  _ = lay_out("words", words, a4)
-  compare("words", words[..2000], a4)
+  _ = check_order("words", words, a4_booklet)
+  compare("words", words[..2000], a4_booklet)
 
   // The slowest case is when everything fits on one line.
-  _ = lay_out("specks", List.filled(1000, Unit { width: 1, height: 1 }), a4)
+  _ = check_order("specks", List.filled(1000, Unit { width: 1, height: 1 }), a4_booklet)
 
   // On pages of many short lines of every height, the most even lines of all seldom fit.
   pictures = List.filled_by(20_000, _ => Unit {
@@ -75,23 +75,26 @@ fn main() {
     pause: if rng.below(20) == 0 { 2s } else { 0s },
   })
 
-  _ = lay_out("pictures", pictures, Settings {
-    ..a4,
+  _ = check_order("pictures", pictures, Settings {
+    ..a4_booklet,
     page_width: 1_800_000,
     page_height: 2_600_000,
   })
 
-  _ = lay_out("repeated bars", bars, a4, with_repeats(edit rng, bars.size))
+  _ = check_order("repeated bars", bars, a4_booklet, with_repeats(edit rng, bars.size))
 
   // A part of 2,000 bars with 100 jumps has to take under a second, in any view.
   route = with_repeats(edit rng, 2000)
   for view in View.all {
     settings = Settings { ..a4, view }
-    if lay_out("bars, {view}", bars[..2000], settings, route) >= 1s { panic("a part was too slow") }
+    if check_order("bars, {view}", bars[..2000], settings, route) >= 1s {
+      panic("a part was too slow")
+    }
+
     compare("repeated bars", bars[..2000], settings, route)
   }
 
   tied = bars.map(bar => Unit { ..bar, keeps_with_next: rng.below(3) == 0 })
-  _ = lay_out("tied bars", tied, a4, with_repeats(edit rng, tied.size))
-  compare("tied bars", tied[..2000], a4, route)
+  _ = check_order("tied bars", tied, a4_booklet, with_repeats(edit rng, tied.size))
+  compare("tied bars", tied[..2000], a4_booklet, route)
 }

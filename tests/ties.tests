@@ -30,9 +30,9 @@ test "no layout of a whole part is better" (seed: u64) {
     Unit { width, height, pause, ends_line: rng.below(50) == 0 }
   })
 
-  route = random_route(edit rng, bars.size, [0s, 1s, 1.5s, 2s, 5s])
-  expect_best(bars, settings, route)
-  expect_best(with_marks(edit rng, bars), settings, route)
+  route = roaming_route(edit rng, bars.size, [0s, 1s, 1.5s, 2s, 5s])
+  expect_least_faults(bars, settings, route)
+  expect_least_faults(with_marks(edit rng, bars), settings, route)
 }
 
 test "no layout is better when lengths and times reach the ends of their ranges" (seed: u64) {
@@ -56,9 +56,9 @@ test "no layout is better when lengths and times reach the ends of their ranges"
     ends_line: rng.below(3) == 0,
   })
 
-  route = random_route(edit rng, units.size, times)
-  expect_best(units, settings, route)
-  expect_best(with_marks(edit rng, units), settings, route)
+  route = roaming_route(edit rng, units.size, times)
+  expect_least_faults(units, settings, route)
+  expect_least_faults(with_marks(edit rng, units), settings, route)
 }
 
 // Marks anything from a few of the units to all of them.
@@ -68,7 +68,7 @@ fn with_marks(edit rng: random.Rng, units: [Unit]) -> List<Unit> {
 }
 
 // Its jumps go back or forward by a few units, a page or two, or most of the material.
-fn random_route(edit rng: random.Rng, size: Int, pauses: [Duration]) -> List<Passage> {
+fn roaming_route(edit rng: random.Rng, size: Int, pauses: [Duration]) -> List<Passage> {
   var route = List<Passage>(), start = 0
   for _ in 0..=rng.below(20) {
     end = min(start + 1 + rng.below(size / 3), size)
@@ -81,7 +81,7 @@ fn random_route(edit rng: random.Rng, size: Int, pauses: [Duration]) -> List<Pas
 }
 
 // Lays the units out to be read straight through, and then for the route.
-fn expect_best(units: [Unit], settings: Settings, route: [Passage]) {
+fn expect_least_faults(units: [Unit], settings: Settings, route: [Passage]) {
   pages = paginate(units, settings)
   expect plain.faults_of(units, settings, [], pages) == plain.least_faults(units, settings, [])
 
