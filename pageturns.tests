@@ -1,5 +1,5 @@
 // Examples of material that's read straight through.
-import ./tests/sketches { booklet, sheet, sketch, spreads, with_pauses }
+import ./tests/sketches { bars, booklet, sheet, sketch, spreads, with_pauses }
 
 test "pages are full when any turn will do" {
   expect sketch(with_pauses("999999999"), sheet) == "1-4 / 5-8 / 9-9"
@@ -18,6 +18,16 @@ test "an early turn is taken if a later one depends on it" {
 test "a page is never looser than is allowed, even to save a turn" {
   expect sketch(with_pauses("90010"), Settings { ..sheet, min_fullness: 25 }) == "1-1 / 2-5"
   expect sketch(with_pauses("90010"), Settings { ..sheet, min_fullness: 26 }) == "1-4 !1s 5-5"
+}
+
+test "a page's fullness goes by its tightest lines, even where looser ones would reach a pause" {
+  var units = List.filled(20, Unit { width: 45, height: 60 })
+  units[7].pause = 3s
+
+  // The first eight units need two lines, which fill 48% of the page.
+  settings = Settings { page_width: 180, page_height: 250, turn_time: 2s }
+  expect sketch(units, settings) == "1-15(16-16) !2s 16-20"
+  expect sketch(units, Settings { ..settings, min_fullness: 48 }) == "1-8 / 9-20"
 }
 
 test "a page may be under the minimum if the next unit doesn't fit on it" {
@@ -49,6 +59,12 @@ test "a page isn't left under the minimum just to save a page" {
 test "a turn that has to be hurried takes the longest pause, and says what it's short by" {
   pages = paginate(with_pauses("001000"), sheet)
   expect pages.map(page => (page.units.end, page.after)) == [(3, :hurried_turn(1s)), (6, :end)]
+}
+
+test "one very hurried turn beats two slightly hurried ones" {
+  var units = bars(11, 0s)
+  (units[2].pause, units[6].pause, units[7].pause) = (1.9s, 1.9s, 2s)
+  expect sketch(units, sheet) == "1-4 !2s 5-8 / 9-11"
 }
 
 test "of two layouts that look alike, the one with the longer pause wins" {
@@ -146,6 +162,18 @@ test "a preview may share a line with the page's last units" {
       height: 40,
     },
   ]
+}
+
+test "a unit with no size is enough for a preview" {
+  var units = bars(8, 0s)
+  units[4] = Unit { width: 0, height: 0 }
+  expect sketch(units, sheet) == "1-4(5-5) !2s 5-8"
+  expect paginate(units, sheet)[0].lines.last() == Line {
+    units: Span { start: 3, end: 4 },
+    preview: Span { start: 4, end: 5 },
+    width: 10,
+    height: 10,
+  }
 }
 
 test "the lines that hold only a preview are at the foot of the page" {

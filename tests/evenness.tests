@@ -1,7 +1,7 @@
 // Compares each page's lines with a search through every way to break them.
 import pageturns { Page, Settings, Span, Unit, paginate }
 import random
-import ./sketches { sized }
+import ./sketches { sized, sketch }
 
 // Where each line ends, for units that take one page.
 fn line_ends(units: [Unit], width: Int, height: Int) -> List<Int> {
@@ -10,12 +10,26 @@ fn line_ends(units: [Unit], width: Int, height: Int) -> List<Int> {
   page.lines.map(line => line.units.end)
 }
 
+// These make a page that's 10 wide and 9 high a tight one.
+fn uneven_bars() -> List<Unit> {
+  sized([(3, 1), (4, 3), (3, 1), (3, 3), (5, 1), (2, 3), (5, 1), (2, 2), (4, 1), (3, 1)])
+}
+
 test "a tight page doesn't leave bars alone where more even lines fit" {
-  var bars = sized([(3, 1), (4, 3), (3, 1), (3, 3), (5, 1), (2, 3), (5, 1), (2, 2), (4, 1), (3, 1)])
+  var bars = uneven_bars()
   expect line_ends(bars, 10, 9) == [3, 6, 8, 10]
 
   bars[9].ends_line = true
   expect line_ends(bars + bars + bars, 10, 27) == [3, 6, 8, 10, 13, 16, 18, 20, 23, 26, 28, 30]
+}
+
+test "a tight page's preview is broken into lines along with its own units" {
+  var bars = uneven_bars() + sized([(10, 6)])
+  bars[7].pause = 1s
+  settings = Settings { page_width: 10, page_height: 9, turn_time: 2s }
+  expect sketch(bars, settings) == "1-8(9-10) !1s 9-11"
+  expect paginate(bars, settings)[0].lines.map(line => (line.units.end, line.preview.end))
+    == [(3, 8), (6, 8), (8, 8), (8, 10)]
 }
 
 test "a tight page keeps the lines that it's always had, where others are only as even" {

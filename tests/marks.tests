@@ -96,6 +96,12 @@ test "a page that can't reach the minimum may end just before the marked units a
   expect sketch(marked(steps([20, 10, 10, 70]), [2, 3]), tall_sheet) == "1-1 / 2-4"
 }
 
+test "a page that ends before its heading may put a repeat in view" {
+  units = marked(steps([30, 10, 70, 80]), [2])
+  expect sketch(units, Settings { ..tall_sheet, view: :spreads }, [play(1, 3), play(2, 4)])
+    == "1-1 | 2-3 / 4-4, 2 to 2 in_view"
+}
+
 test "a page keeps its heading if it reaches the minimum with it" {
   expect sketch(marked(steps([45, 10, 70]), [2]), tall_sheet) == "1-2 / 3-3"
 }

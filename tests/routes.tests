@@ -45,6 +45,14 @@ test "a turn that's made several times is flagged by its shortest pause" {
     == "1-4 !1.5s 5-8, 2 to 1 turn"
 }
 
+test "a turn's shortest pause is the one that counts toward the longest pauses" {
+  var units = bars(11, 0s)
+  (units[2].pause, units[3].pause, units[6].pause) = (3s, 4s, 3s)
+  expect sketch(units, sheet, [play(1, 3, 60s), play(4, 11)]) == "1-3 / 4-7 / 8-11"
+  expect sketch(units, sheet, [play(1, 3, 60s), play(4, 11, 3s), play(1, 11)])
+    == "1-4 / 5-7 / 8-11, 3 to 1 turn"
+}
+
 test "a turn only counts as hurried on the times that it is" {
   var units = bars(7, 0s)
   units[2].pause = 1.2s
