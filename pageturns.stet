@@ -267,7 +267,12 @@ pub fn paginate_route(units: [Unit], settings: Settings, route: [Passage]) -> La
     every at in 0..route.size {
       every unit in 1..units.size {
         if reads_on(route, at, unit)
-            and are_parted(settings.view, result.pages.map(page => page.units), unit - 1, unit) {
+            and has_turn_between(
+              settings.view,
+              result.pages.map(page => page.units),
+              unit - 1,
+              unit,
+            ) {
           result.pages.any(
             page => page.units.end == unit
               and if is_ever_short_of_time(units, settings, route, unit) {

@@ -102,7 +102,7 @@ fn choose_pages(units: [Unit], settings: Settings, route: [Passage], reads: [Rea
   plans = plan_pages(units, settings, route, reads)
   var pages = List<Span>(), start: Size = 0, side = settings.view.first_side()
   var end = plans[0].on(side).page.end
-  proof no_pages_part_no_jumps(settings, route, pages, route.size)
+  proof no_pages_need_no_turns(settings, route, pages, route.size)
   while start < units.size {
     decreases (units.size - start, if side is :right { 1 } else { 0 })
 
@@ -172,8 +172,8 @@ fn plan_pages(units: [Unit], settings: Settings, route: [Passage], reads: [Reads
     trials = allowed_pages(units, settings, start, reach)
     if settings.view is not :single {
       spec before = plans
-      mark_plans(start, reach.longest, leaps[start], edit plans)
-      proof marked_plans_stand(units, settings, route, before, plans, start, reach)
+      spoil_plans(start, reach.longest, leaps[start], edit plans)
+      proof spoiled_plans_stand(units, settings, route, before, plans, start, reach)
       prove are_openings_best(units, settings, route, plans, start + 1)
 
       for trial in trials {
@@ -243,9 +243,9 @@ fn charge_leaps(settings: Settings, start: Size, leaps: [Leap], edit traffic: Li
 
 // Notes what the jumps whose earlier unit is `start` do to the right-hand plans. No page from here
 // or before can face those that are beyond `longest`.
-fn mark_plans(start: Size, longest: Size, leaps: [Leap], edit plans: List<Plans>) {
+fn spoil_plans(start: Size, longest: Size, leaps: [Leap], edit plans: List<Plans>) {
   proved require longest < plans.size
-  claim are_marked(old plans, plans, start, longest, leaps)
+  claim are_spoiled(old plans, plans, start, longest, leaps)
 
   for leap in leaps {
     for end in start + 1..min(leap.last, longest) + 1 {

@@ -113,7 +113,7 @@ fn find_jumps(settings: Settings, route: [Passage], pages: [Span]) -> List<Jump>
     if not jumps_after(route, at) { continue }
     from_page = page_holding(pages, passage.end - 1)
     to_page = page_holding(pages, route[at + 1].start)
-    proof parted_unless_in_view(
+    proof turn_unless_in_view(
       settings.view,
       pages,
       passage.end - 1,

@@ -226,14 +226,14 @@ spec fn is_jump(route: [Passage], at: Int) -> Bool {
 }
 
 // Whether a page that has to be turned ends between two units, which may be in either order.
-spec fn are_parted(view: View, pages: [Span], from: Int, to: Int) -> Bool {
+spec fn has_turn_between(view: View, pages: [Span], from: Int, to: Int) -> Bool {
   any number in 0..pages.size {
     is_turned(view, number) and min(from, to) < pages[number].end <= max(from, to)
   }
 }
 
 spec fn needs_turn(view: View, route: [Passage], pages: [Span], at: Int) -> Bool {
-  is_jump(route, at) and are_parted(view, pages, route[at].end - 1, route[at + 1].start)
+  is_jump(route, at) and has_turn_between(view, pages, route[at].end - 1, route[at + 1].start)
 }
 
 // Every hurried turn that a performance makes, at the end of a page or in a jump.

@@ -5,7 +5,7 @@
 part of pageturns
 
 // A way to set a page's last units. It has the top one of its lines, the position among the kept
-// ways of those below, and the height that's left above.
+// ways of those below, and the height that's free above.
 data Way { row: Row, below: Size = 0, room: Length, raggedness: i128 = 0 }
 
 fn Way.is_as_good_as(self, other: Way) -> Bool {
@@ -38,17 +38,17 @@ fn more_even_lines(
   // The ways that are still to be followed, by how many units they leave above them.
   var waiting = List.filled(end - start + 1, List<Way>()), kept = List<Way>()
   waiting[end - start].push(Way { row: Row { start: end, end }, room: settings.page_height })
-  for left in reverse 1..end - start + 1 {
+  for above in reverse 1..end - start + 1 {
     invariant are_waiting(units, settings, start, end, to_beat, kept, waiting)
-    invariant goal == to_beat or any_waiting_meets(units, settings, start, goal, waiting, left)
+    invariant goal == to_beat or any_waiting_meets(units, settings, start, goal, waiting, above)
 
     spec before = waiting
-    ways = unbeaten(replace(edit waiting[left], []))
-    proof unbeaten_ways_meet(units, settings, start, goal, before[left], ways)
+    ways = unbeaten(replace(edit waiting[above], []))
+    proof unbeaten_ways_meet(units, settings, start, goal, before[above], ways)
     for at, way in ways {
       invariant are_waiting(units, settings, start, end, to_beat, kept, waiting)
       invariant goal == to_beat
-        or any_waiting_meets(units, settings, start, goal, waiting, left)
+        or any_waiting_meets(units, settings, start, goal, waiting, above)
         or any later in at..ways.size { ways[later].meets(units, settings, start, goal) }
 
       longer = way.with_another_line(kept.size, units, settings, start, heights, evenest, to_beat)
@@ -56,7 +56,7 @@ fn more_even_lines(
       kept.push(way)
       spec earlier = waiting
       add_waiting(edit waiting, start, longer)
-      proof added_ways_meet(units, settings, start, goal, earlier, waiting, longer, left)
+      proof added_ways_meet(units, settings, start, goal, earlier, waiting, longer, above)
     }
   }
 
@@ -124,13 +124,13 @@ fn unbeaten(take ways: List<Way>) -> List<Way> {
   claim every way in old ways { result.any(other => other.is_as_good_as(way)) }
 
   ways.sort_by(way => (way.raggedness, -way.room))
-  var left = List<Way>()
+  var survivors = List<Way>()
   for way in ways {
-    if left.last() is some(last) and last.is_as_good_as(way) { continue }
-    left.push(way)
+    if survivors.last() is some(last) and last.is_as_good_as(way) { continue }
+    survivors.push(way)
   }
 
-  left
+  survivors
 }
 
 fn Way.lines(self, units: [Unit], settings: Settings, end: Size, kept: [Way]) -> List<Row> {

@@ -393,7 +393,7 @@ spec fn are_facing_best(
 
 // Whether only the plans up to `longest` have changed, and only in their standing, as these jumps
 // call for.
-spec fn are_marked(
+spec fn are_spoiled(
   before: [Plans],
   plans: [Plans],
   start: Int,
@@ -552,7 +552,7 @@ proof fn stays_best(
   least_is_least(units, settings, route, :right, opened, start, best)
 }
 
-proof fn marked_plans_stand(
+proof fn spoiled_plans_stand(
   units: [Unit],
   settings: Settings,
   route: [Passage],
@@ -564,7 +564,7 @@ proof fn marked_plans_stand(
   require settings.view is not :single, reach.is_measured(units, settings, start)
   require are_facing_best(units, settings, route, before, start + 1, start + 1)
   require are_measured(units, settings, before, start + 1)
-  require are_marked(before, plans, start, reach.longest, leaps_from(route, start, route.size))
+  require are_spoiled(before, plans, start, reach.longest, leaps_from(route, start, route.size))
   claim are_facing_best(units, settings, route, plans, start, start + 1)
   claim are_measured(units, settings, plans, start + 1)
 

@@ -172,14 +172,14 @@ spec fn opening_start(view: View, pages: [Span]) -> Int {
 }
 
 // A jump that reaches the end of these pages has crossed a turn if it began before their last one.
-proof fn parted_by_last_turn(view: View, pages: [Span], end: Int, from: Int, to: Int) {
+proof fn last_turn_decides(view: View, pages: [Span], end: Int, from: Int, to: Int) {
   require covers(pages, 0, end), 0 <= min(from, to), end <= max(from, to)
   decreases pages.size
   claim opening_start(view, pages) <= end
-  claim are_parted(view, pages, from, to) == (min(from, to) < opening_start(view, pages))
+  claim has_turn_between(view, pages, from, to) == (min(from, to) < opening_start(view, pages))
 
   if pages.last() is some(last) {
-    parted_by_last_turn(view, pages[..pages.size - 1], last.start, from, to)
+    last_turn_decides(view, pages[..pages.size - 1], last.start, from, to)
   }
 }
 
@@ -208,17 +208,17 @@ proof fn last_page_adds_its_jumps(settings: Settings, route: [Passage], pages: [
   if is_jump(route, count - 1) {
     (from, to) = (route[count - 1].end - 1, route[count].start)
     if pages[number].end <= max(from, to) {
-      parted_by_last_turn(settings.view, pages[..number], pages[number].start, from, to)
+      last_turn_decides(settings.view, pages[..number], pages[number].start, from, to)
     }
   }
 }
 
-proof fn no_pages_part_no_jumps(settings: Settings, route: [Passage], pages: [Span], count: Int) {
+proof fn no_pages_need_no_turns(settings: Settings, route: [Passage], pages: [Span], count: Int) {
   require pages.size == 0
   decreases count
   claim faults_of_jumps(settings, route, pages, count) == Faults {}
 
-  if count > 0 { no_pages_part_no_jumps(settings, route, pages, count - 1) }
+  if count > 0 { no_pages_need_no_turns(settings, route, pages, count - 1) }
 }
 
 proof fn jumps_only_cost_turns(settings: Settings, route: [Passage], pages: [Span], count: Int) {
@@ -255,7 +255,7 @@ proof fn ends_are_in_order(pages: [Span], end: Int) {
 }
 
 // No turn lies between two units just when they're on the same page or on facing pages.
-proof fn parted_unless_in_view(
+proof fn turn_unless_in_view(
   view: View,
   pages: [Span],
   from: Int,
@@ -265,7 +265,7 @@ proof fn parted_unless_in_view(
 ) {
   require covers(pages, 0, pages.last()?.end else 0)
   require is_on_page(pages, from_page, from), is_on_page(pages, to_page, to)
-  claim are_parted(view, pages, from, to) == not are_in_view(view, from_page, to_page)
+  claim has_turn_between(view, pages, from, to) == not are_in_view(view, from_page, to_page)
 
   ends_are_in_order(pages, pages.last()?.end else 0)
 }
@@ -289,7 +289,7 @@ proof fn crossed_breaks_are_turns(
 
   claim every at in 0..route.size {
     every unit in 1..units.size {
-      if reads_on(route, at, unit) and are_parted(settings.view, spans, unit - 1, unit) {
+      if reads_on(route, at, unit) and has_turn_between(settings.view, spans, unit - 1, unit) {
         pages.any(
           page => page.units.end == unit
             and if is_ever_short_of_time(units, settings, route, unit) {

@@ -57,9 +57,9 @@ spec fn are_waiting(
   kept: [Way],
   waiting: [List<Way>],
 ) -> Bool {
-  waiting.size == end - start + 1 and every left, ways in waiting {
+  waiting.size == end - start + 1 and every above, ways in waiting {
     every way in ways {
-      way.row.start == start + left
+      way.row.start == start + above
         and way.raggedness < to_beat
         and way.is_linked(units, settings, end, kept)
     }
@@ -67,8 +67,8 @@ spec fn are_waiting(
 }
 
 spec fn are_added(before: [List<Way>], waiting: [List<Way>], start: Int, ways: [Way]) -> Bool {
-  waiting.size == before.size and every left, each in waiting {
-    each == before[left] + ways.filter(way => way.row.start == start + left)
+  waiting.size == before.size and every above, each in waiting {
+    each == before[above] + ways.filter(way => way.row.start == start + above)
   }
 }
 
@@ -102,8 +102,8 @@ spec fn any_waiting_meets(
   waiting: [List<Way>],
   count: Int,
 ) -> Bool {
-  any left in 0..min(count, waiting.size) {
-    waiting[left].any(way => way.meets(units, settings, start, goal))
+  any above in 0..min(count, waiting.size) {
+    waiting[above].any(way => way.meets(units, settings, start, goal))
   }
 }
 
@@ -207,18 +207,18 @@ proof fn unbeaten_ways_meet(
   start: Int,
   goal: Int,
   all: [Way],
-  left: [Way],
+  survivors: [Way],
 ) {
   require every way in all {
-    left.any(other => other.row.start == way.row.start and other.is_as_good_as(way))
+    survivors.any(other => other.row.start == way.row.start and other.is_as_good_as(way))
   }
 
   claim if all.any(way => way.meets(units, settings, start, goal)) {
-    left.any(way => way.meets(units, settings, start, goal))
+    survivors.any(way => way.meets(units, settings, start, goal))
   }
 
   prove every way in all {
-    every other in left {
+    every other in survivors {
       if way.meets(units, settings, start, goal)
           and other.row.start == way.row.start
           and other.is_as_good_as(way) {

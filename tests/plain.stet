@@ -28,9 +28,11 @@ pub fn least_faults(units: [Unit], settings: Settings, route: [Passage]) -> Faul
 
   // Openings hold the same jumps if they start between the same two of the jumps' units. So an
   // opening is said to start at the next such unit, which leaves fewer to try.
-  marks = performance.jumps.flat_map(jump => List<Int>() + [jump.from, jump.to])
-  next_mark =
-    List.filled_by(units.size + 1, at => marks.filter(mark => mark >= at).min() else units.size)
+  jump_units = performance.jumps.flat_map(jump => List<Int>() + [jump.from, jump.to])
+  next_jump_unit = List.filled_by(
+    units.size + 1,
+    at => jump_units.filter(unit => unit >= at).min() else units.size,
+  )
 
   // The best ways to reach each unit, in an even and in an odd number of pages, by where the next
   // page's opening starts.
@@ -62,7 +64,7 @@ pub fn least_faults(units: [Unit], settings: Settings, route: [Passage]) -> Faul
           var total = earlier.plus(own), next_opened = opened
           if not faces_next(settings, number) or end == units.size {
             total = total.plus(jumps_into(settings, performance, opened, end))
-            next_opened = next_mark[end]
+            next_opened = next_jump_unit[end]
           }
 
           keep_better(edit reached[end][1 - number].get_or_insert(next_opened, none), total)
