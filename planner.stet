@@ -217,22 +217,22 @@ fn charge_leaps(settings: Settings, start: Size, leaps: [Leap], edit traffic: Li
   claim traffic.size == old traffic.size
   claim every end, each in traffic {
     each.reads == (old traffic)[end].reads
-      and each.jumps.faults()
-        == (old traffic)[end].jumps.faults().plus(leap_faults(settings, start, leaps, end))
+      and each.jump_faults()
+        == (old traffic)[end].jump_faults().plus(leap_faults(settings, start, leaps, end))
   }
 
   for at, leap in leaps {
     invariant every end, each in traffic {
       each.reads == (old traffic)[end].reads
-        and each.jumps.faults()
-          == (old traffic)[end].jumps.faults().plus(leap_faults(settings, start, leaps[..at], end))
+        and each.jump_faults()
+          == (old traffic)[end].jump_faults().plus(leap_faults(settings, start, leaps[..at], end))
     }
 
     spec traffic_before = traffic
     for end in start + 1..leap.last + 1 {
       invariant every index, each in traffic {
         each.reads == traffic_before[index].reads
-          and each.jumps.faults() == traffic_before[index].jumps.faults()
+          and each.jump_faults() == traffic_before[index].jump_faults()
             .plus(if start < index < end { jump_faults(settings, leap.pause) } else { Faults {} })
       }
 
@@ -436,7 +436,7 @@ fn cost_with(
   proved require trial.is_measured(units, settings) and rest.has_pages_at_most(1 << 60)
   claim result.faults()
     == page_faults(units, settings, side is :right, traffic.reads.faults(), trial.start, trial.end)
-      .plus(if side is :right { traffic.jumps.faults() } else { Faults {} })
+      .plus(if side is :right { traffic.jump_faults() } else { Faults {} })
       .plus(rest.faults())
   claim result.has_pages_at_most(rest.pages + 1)
 

@@ -4,13 +4,15 @@ part of pageturns
 
 fn Passage.fits(self, units: [Unit]) -> Bool { @start < @end <= units.size }
 
-// What it costs to make some turns. The time is in microseconds.
+// What it costs to make some turns, at a page's end or in jumps. The time is in microseconds.
 data TurnCost { turns: Size = 0, hurried_turns: Size = 0, missing_time: i128 = 0 }
   where hurried_turns <= turns and 0 <= missing_time <= i128(turns) * (1 << 60)
 
 fn TurnCost.plus_turn(self, settings: Settings, pause: Time) -> TurnCost {
   proved require @turns < 1 << 56
-  claim result.faults() == @faults().plus(jump_faults(settings, pause))
+  claim result.turns == @turns + 1
+  claim result.hurried_turns == @hurried_turns + if pause < settings.turn_time { 1 } else { 0 }
+  claim result.missing_time == @missing_time + max(settings.turn_time.micros() - pause.micros(), 0)
 
   if pause >= settings.turn_time { return TurnCost { ..self, turns: @turns + 1 } }
   TurnCost {

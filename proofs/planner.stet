@@ -101,10 +101,6 @@ spec fn Cost.faults(self) -> Faults {
   }
 }
 
-spec fn TurnCost.faults(self) -> Faults {
-  Faults { hurried_turns: @hurried_turns, missing_time: @missing_time, jump_turns: @turns }
-}
-
 // The faults of a page, of the jumps that are charged to it, and of the plan that follows it.
 spec fn faults_from(
   units: [Unit],
@@ -117,7 +113,7 @@ spec fn faults_from(
 ) -> Faults {
   if not (0 <= end < plans.size and end < traffic.size) { return Faults {} }
   page_faults(units, settings, side is :right, traffic[end].reads.faults(), start, end)
-    .plus(if side is :right { traffic[end].jumps.faults() } else { Faults {} })
+    .plus(if side is :right { traffic[end].jump_faults() } else { Faults {} })
     .plus(plans[end].on(settings.view.side_after(side)).cost.faults())
 }
 

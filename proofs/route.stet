@@ -88,6 +88,15 @@ spec fn charged_faults(
   earlier.plus(jump_faults(settings, route[count - 1].pause))
 }
 
+// The faults that the planner charges to a turn for the jumps that go through it.
+spec fn Traffic.jump_faults(self) -> Faults {
+  Faults {
+    hurried_turns: @jumps.hurried_turns,
+    missing_time: @jumps.missing_time,
+    jump_turns: @jumps.turns,
+  }
+}
+
 // Whether the traffic is right for an opening that starts at `opened`.
 spec fn is_traffic(
   units: [Unit],
@@ -98,7 +107,7 @@ spec fn is_traffic(
 ) -> Bool {
   traffic.size == units.size + 1 and every end, each in traffic {
     each.reads.faults() == turn_faults(settings, pauses_at(units, route, end))
-      and each.jumps.faults() == charged_faults(settings, route, opened, end, route.size)
+      and each.jump_faults() == charged_faults(settings, route, opened, end, route.size)
   }
 }
 
