@@ -69,23 +69,39 @@ fn Sum.plus_square_of(self, side: u64) -> Sum {
 
 fn Sum.is_below(self, other: Sum) -> Bool { (@high, @low) < (other.high, other.low) }
 
+// A page that could be in a layout, with the measures that its cost depends on.
+data MeasuredPage {
+  start: Size,
+  end: Size,
+  spare_area: u64,
+  is_underfull: Bool,
+  has_room_for_more: Bool,
+}
+
 // The best layout from some unit on: its first page, where its second ends, and what all of its
 // pages cost.
-data Plan { page: Trial, next_end: Size, cost: Cost }
+data Plan { page: MeasuredPage, next_end: Size, cost: Cost }
 
-// What the jumps that came in since a right-hand plan was made have done to it. If it's `dearer`,
-// its page is still the best, but its cost is out of date. If it's `in_doubt`, a longer page would
-// have one of them in view.
-type Standing = current | dearer | in_doubt
-
-data Plans { left: Plan, right: Plan, reach: Reach, standing: Standing = :current }
+// The plans from one unit, for a first page on each side. Single pages only use `right`.
+data Plans {
+  left: Plan,
+  right: Plan,
+  // A jump from the page that `right` faces can spoil it. This notes how, so that the work of
+  // renewing it is only done when a left-hand page needs it.
+  standing: Standing = :current,
+  // Where a page from this unit can end. It's kept to tell whether a longer page could have a jump
+  // in view, and to choose the page again without measuring its lines again.
+  reach: Reach,
+}
 
 fn Plans.on(self, side: Side) -> Plan {
   if side is :left { @left } else { @right }
 }
 
-// A page that the planner is trying.
-data Trial { start: Size, end: Size, spare_area: u64, is_underfull: Bool, has_room_for_more: Bool }
+// What the jumps that came in since a right-hand plan was made have done to it. If it's `dearer`,
+// its page is still the best, but its cost is out of date. If it's `in_doubt`, a longer page would
+// have one of them in view.
+type Standing = current | dearer | in_doubt
 
 // The earliest that a page from some unit can end and reach the minimum, and the latest that it can
 // end at all. If it can't reach the minimum, `full` is beyond `longest`.
@@ -169,19 +185,19 @@ fn plan_pages(units: [Unit], settings: Settings, route: [Passage], reads: [Reads
     prove is_traffic(units, settings, route, traffic, start)
 
     reach = reach_from(units, settings, start)
-    trials = allowed_pages(units, settings, start, reach)
+    pages = allowed_pages(units, settings, start, reach)
     if settings.view is not :single {
       spec before = plans
       spoil_plans(start, reach.longest, leaps[start], edit plans)
       proof spoiled_plans_stand(units, settings, route, before, plans, start, reach)
       prove are_openings_best(units, settings, route, plans, start + 1)
 
-      for trial in trials {
+      for page in pages {
         invariant are_openings_best(units, settings, route, plans, start + 1) and are_short(plans)
         invariant are_facing_best(units, settings, route, plans, start, start + 1)
         invariant are_measured(units, settings, plans, start + 1)
 
-        next = trial.end
+        next = page.end
         plan = match plans[next].standing {
           :current => continue
           :dearer => best_plan(units, settings, traffic, :right, [plans[next].right.page], plans)
@@ -196,12 +212,12 @@ fn plan_pages(units: [Unit], settings: Settings, route: [Passage], reads: [Reads
         plans[next].standing = :current
       }
 
-      left = best_plan(units, settings, traffic, :left, trials, plans)
-      proof left_plan_is_least(units, settings, route, traffic, plans, start, trials, left)
+      left = best_plan(units, settings, traffic, :left, pages, plans)
+      proof left_plan_is_least(units, settings, route, traffic, plans, start, pages, left)
       plans[start].left = left
     }
 
-    right = best_right_plan(units, settings, traffic, start, trials, plans)
+    right = best_right_plan(units, settings, traffic, start, pages, plans)
     proof right_plan_is_least(units, settings, route, traffic, plans, start, start, right)
     plans[start].right = right
     plans[start].reach = reach
@@ -265,30 +281,28 @@ fn best_right_plan(
   settings: Settings,
   traffic: [Traffic],
   start: Size,
-  take trials: List<Trial>,
+  take pages: List<MeasuredPage>,
   plans: [Plans],
 ) -> Plan {
   proved require start < units.size and units[start].fits_page(settings)
   proved require are_short(plans) and plans.size == units.size + 1 and traffic.size == plans.size
-  proved require trials.size > 0 and are_allowed(units, settings, :left, start, trials)
-  proved require are_complete(units, settings, :left, start, trials)
-  proved require every trial in trials {
-    trial.start == start and trial.is_measured(units, settings)
-  }
+  proved require pages.size > 0 and are_allowed(units, settings, :left, start, pages)
+  proved require are_complete(units, settings, :left, start, pages)
+  proved require every page in pages { page.start == start and page.is_measured(units, settings) }
 
   claim is_best(units, settings, traffic, plans, :right, start, result)
   claim result.page.start == start and result.page.is_measured(units, settings)
   claim result.cost.has_pages_at_most(2 * (plans.size - start))
 
   if settings.allows_blanks and settings.view is not :single {
-    trials.push(blank_page(settings, start))
+    pages.push(blank_page(settings, start))
   }
 
-  best_plan(units, settings, traffic, :right, trials, plans)
+  best_plan(units, settings, traffic, :right, pages, plans)
 }
 
-fn blank_page(settings: Settings, start: Size) -> Trial {
-  Trial {
+fn blank_page(settings: Settings, start: Size) -> MeasuredPage {
+  MeasuredPage {
     start,
     end: start,
     spare_area: settings.page_area(),
@@ -322,19 +336,24 @@ fn reach_from(units: [Unit], settings: Settings, start: Size) -> Reach {
 }
 
 // Returns each page from `start` that the settings permit, from the shortest to the longest.
-fn allowed_pages(units: [Unit], settings: Settings, start: Size, reach: Reach) -> List<Trial> {
+fn allowed_pages(
+  units: [Unit],
+  settings: Settings,
+  start: Size,
+  reach: Reach,
+) -> List<MeasuredPage> {
   proved require reach.is_measured(units, settings, start)
   claim result.size > 0
   claim are_allowed(units, settings, :left, start, result)
   claim are_complete(units, settings, :left, start, result)
-  claim every trial in result { trial.start == start and trial.is_measured(units, settings) }
+  claim every page in result { page.start == start and page.is_measured(units, settings) }
 
   Reach { full, longest } = reach
   falls_short = longest < units.size and longest < full
   early_end = if falls_short { before_marks(units, start, longest) } else { longest }
   proof early_end_is_found(units, settings, start, longest, early_end)
 
-  var trials = List<Trial>(), spare_area = settings.page_area()
+  var pages = List<MeasuredPage>(), spare_area = settings.page_area()
   for end in start + 1..longest + 1 {
     invariant spare_area == settings.page_width * settings.page_height - area(units, start, end - 1)
 
@@ -344,7 +363,7 @@ fn allowed_pages(units: [Unit], settings: Settings, start: Size, reach: Reach) -
 
     // The longest page is always allowed, so there's always a layout.
     if end == longest or end >= full or end == early_end {
-      trials.push(Trial {
+      pages.push(MeasuredPage {
         start,
         end,
         spare_area,
@@ -354,7 +373,7 @@ fn allowed_pages(units: [Unit], settings: Settings, start: Size, reach: Reach) -
     }
   }
 
-  trials
+  pages
 }
 
 // Where the units from `start` up to `end` stop, if the marked ones at their end are left off.
@@ -378,47 +397,47 @@ fn best_plan(
   settings: Settings,
   traffic: [Traffic],
   side: Side,
-  trials: [Trial],
+  pages: [MeasuredPage],
   plans: [Plans],
 ) -> Plan {
-  proved require are_short(plans) and every trial in trials { trial.is_measured(units, settings) }
+  proved require are_short(plans) and every page in pages { page.is_measured(units, settings) }
   claim result.next_end == plans[result.page.end].on(settings.view.side_after(side)).page.end
-  claim trials.any(
-    trial => trial == result.page
+  claim pages.any(
+    page => page == result.page
       and result.cost.faults()
-        == faults_from(units, settings, traffic, plans, side, trial.start, trial.end)
+        == faults_from(units, settings, traffic, plans, side, page.start, page.end)
   )
   claim result.cost.has_pages_at_most(
     plans[result.page.end].on(settings.view.side_after(side)).cost.pages + 1
   )
-  claim every trial in trials {
+  claim every page in pages {
     result.cost.faults()
-      .is_no_worse_than(faults_from(units, settings, traffic, plans, side, trial.start, trial.end))
+      .is_no_worse_than(faults_from(units, settings, traffic, plans, side, page.start, page.end))
   }
 
   next_side = settings.view.side_after(side)
   var best: Plan? = none
-  for at, trial in trials {
+  for at, page in pages {
     invariant (best is none) == (at == 0)
     invariant if best is some(found) {
-      trials.any(
+      pages.any(
         each => each == found.page
           and found.cost.faults()
             == faults_from(units, settings, traffic, plans, side, each.start, each.end)
       )
         and found.next_end == plans[found.page.end].on(next_side).page.end
         and found.cost.has_pages_at_most(plans[found.page.end].on(next_side).cost.pages + 1)
-        and every tried in trials[..at] {
+        and every tried in pages[..at] {
           found.cost.faults().is_no_worse_than(
             faults_from(units, settings, traffic, plans, side, tried.start, tried.end)
           )
         }
     }
 
-    rest = plans[trial.end].on(next_side)
-    cost = cost_with(units, settings, side, trial, traffic[trial.end], rest.cost)
+    rest = plans[page.end].on(next_side)
+    cost = cost_with(units, settings, side, page, traffic[page.end], rest.cost)
     if best is some(plan) and plan.cost.is_below(cost) { continue }
-    best = Plan { page: trial, next_end: rest.page.end, cost }
+    best = Plan { page, next_end: rest.page.end, cost }
   }
 
   best else panic("every unit fits on a page")
@@ -429,28 +448,28 @@ fn cost_with(
   units: [Unit],
   settings: Settings,
   side: Side,
-  trial: Trial,
+  page: MeasuredPage,
   traffic: Traffic,
   rest: Cost,
 ) -> Cost {
-  proved require trial.is_measured(units, settings) and rest.has_pages_at_most(1 << 60)
+  proved require page.is_measured(units, settings) and rest.has_pages_at_most(1 << 60)
   claim result.faults()
-    == page_faults(units, settings, side is :right, traffic.reads.faults(), trial.start, trial.end)
+    == page_faults(units, settings, side is :right, traffic.reads.faults(), page.start, page.end)
       .plus(if side is :right { traffic.jump_faults() } else { Faults {} })
       .plus(rest.faults())
   claim result.has_pages_at_most(rest.pages + 1)
 
   var cost = rest
   cost.pages += 1
-  if trial.start == trial.end { cost.blanks += 1 }
+  if page.start == page.end { cost.blanks += 1 }
 
   // The last page is expected to be short.
-  if trial.end < units.size {
-    if trial.is_underfull { cost.underfull_pages += 1 }
-    cost.looseness = rest.looseness.plus_square_of(trial.spare_area)
+  if page.end < units.size {
+    if page.is_underfull { cost.underfull_pages += 1 }
+    cost.looseness = rest.looseness.plus_square_of(page.spare_area)
 
     // A pair that has a blank page between its units was already counted for the page before.
-    if trial.start < trial.end and units[trial.end - 1].keeps_with_next { cost.parted_pairs += 1 }
+    if page.start < page.end and units[page.end - 1].keeps_with_next { cost.parted_pairs += 1 }
   }
 
   if side is :right and traffic.jumps.turns > 0 {
@@ -459,12 +478,12 @@ fn cost_with(
     cost.missing_time = cost.missing_time.plus(traffic.jumps.missing_time)
   }
 
-  if side is :right and trial.end < units.size {
+  if side is :right and page.end < units.size {
     reads = traffic.reads
     if reads.cost.hurried_turns > 0 {
       cost.hurried_turns += reads.cost.hurried_turns
       cost.missing_time = cost.missing_time.plus(reads.cost.missing_time)
-      if settings.max_preview > 0 and not trial.has_room_for_more { cost.missing_previews += 1 }
+      if settings.max_preview > 0 and not page.has_room_for_more { cost.missing_previews += 1 }
     } else if reads.shortest is some(pause) {
       cost.haste -= pause.micros()
     }

@@ -7,10 +7,10 @@ spec fn are_allowed(
   settings: Settings,
   side: Side,
   start: Int,
-  trials: [Trial],
+  pages: [MeasuredPage],
 ) -> Bool {
-  every trial in trials {
-    is_allowed_page(units, settings, side is :right, start, trial.end)
+  every page in pages {
+    is_allowed_page(units, settings, side is :right, start, page.end)
   }
 }
 
@@ -19,16 +19,16 @@ spec fn are_complete(
   settings: Settings,
   side: Side,
   start: Int,
-  trials: [Trial],
+  pages: [MeasuredPage],
 ) -> Bool {
   every end in start..=units.size {
     if is_allowed_page(units, settings, side is :right, start, end) {
-      trials.any(trial => trial.end == end)
+      pages.any(page => page.end == end)
     }
   }
 }
 
-spec fn Trial.is_measured(self, units: [Unit], settings: Settings) -> Bool {
+spec fn MeasuredPage.is_measured(self, units: [Unit], settings: Settings) -> Bool {
   @start <= @end <= units.size
     and @spare_area == settings.page_width * settings.page_height - area(units, @start, @end)
     and @is_underfull == (@start < @end and not is_full_enough(units, settings, @start, @end))
@@ -486,15 +486,15 @@ proof fn left_plan_is_least(
   traffic: [Traffic],
   plans: [Plans],
   start: Int,
-  trials: [Trial],
+  pages: [MeasuredPage],
   plan: Plan,
 ) {
   require settings.view is not :single, is_traffic(units, settings, route, traffic, start)
   require are_openings_best(units, settings, route, plans, start + 1)
   require are_facing_best(units, settings, route, plans, start, start + 1)
-  require are_complete(units, settings, :left, start, trials)
-  require every trial in trials {
-    trial.end < plans.size and plans[trial.end].standing is :current
+  require are_complete(units, settings, :left, start, pages)
+  require every page in pages {
+    page.end < plans.size and plans[page.end].standing is :current
   }
 
   require is_best(units, settings, traffic, plans, :left, start, plan)
