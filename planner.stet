@@ -155,7 +155,8 @@ fn choose_pages(units: [Unit], settings: Settings, route: [Passage], reads: [Rea
   pages
 }
 
-// Returns the plans from each unit, and empty ones for the end of the material.
+// Returns the plans from each unit, and empty ones for the end of the material. Each is the best of
+// the pages that could start there, together with the plan that was already made from its end.
 fn plan_pages(units: [Unit], settings: Settings, route: [Passage], reads: [Reads]) -> List<Plans> {
   proved require units.all(unit => unit.fits_page(settings)) and is_route(units, route)
   proved require are_counted(units, settings, route, reads)
@@ -172,13 +173,8 @@ fn plan_pages(units: [Unit], settings: Settings, route: [Passage], reads: [Reads
   })
 
   for start in reverse 0..units.size {
-    invariant is_traffic(units, settings, route, traffic, start) and are_short(plans)
-    invariant are_openings_best(units, settings, route, plans, start)
-
-    // Each right-hand plan that could be faced from here is as good as its standing says, and has
-    // what it takes to bring it up to date.
-    invariant are_facing_best(units, settings, route, plans, start, start)
-      and are_measured(units, settings, plans, start)
+    invariant is_traffic(units, settings, route, traffic, start)
+    invariant are_planned(units, settings, route, plans, start, start)
 
     proof leaps_are_charged(units, settings, route, start)
     charge_leaps(settings, start, leaps[start], edit traffic)
@@ -187,31 +183,7 @@ fn plan_pages(units: [Unit], settings: Settings, route: [Passage], reads: [Reads
     reach = reach_from(units, settings, start)
     pages = allowed_pages(units, settings, start, reach)
     if settings.view is not :single {
-      spec before = plans
-      spoil_plans(start, reach.longest, leaps[start], edit plans)
-      proof spoiled_plans_stand(units, settings, route, before, plans, start, reach)
-      prove are_openings_best(units, settings, route, plans, start + 1)
-
-      for page in pages {
-        invariant are_openings_best(units, settings, route, plans, start + 1) and are_short(plans)
-        invariant are_facing_best(units, settings, route, plans, start, start + 1)
-        invariant are_measured(units, settings, plans, start + 1)
-
-        next = page.end
-        plan = match plans[next].standing {
-          :current => continue
-          :dearer => best_plan(units, settings, traffic, :right, [plans[next].right.page], plans)
-          :in_doubt => {
-            facing = allowed_pages(units, settings, next, plans[next].reach)
-            best_right_plan(units, settings, traffic, next, facing, plans)
-          }
-        }
-
-        proof renewed_plan_is_least(units, settings, route, traffic, plans, start, next, plan)
-        plans[next].right = plan
-        plans[next].standing = :current
-      }
-
+      update_facing(units, settings, route, traffic, start, reach, leaps[start], pages, edit plans)
       left = best_plan(units, settings, traffic, :left, pages, plans)
       proof left_plan_is_least(units, settings, route, traffic, plans, start, pages, left)
       plans[start].left = left
@@ -257,6 +229,45 @@ fn charge_leaps(settings: Settings, start: Size, leaps: [Leap], edit traffic: Li
   }
 }
 
+// Brings the right-hand plan after each of these left-hand pages up to date with the jumps that
+// they hold. The pages begin at `start`, and `leaps` are the jumps whose earlier unit that is.
+fn update_facing(
+  units: [Unit],
+  settings: Settings,
+  route: [Passage],
+  traffic: [Traffic],
+  start: Size,
+  reach: Reach,
+  leaps: [Leap],
+  pages: [MeasuredPage],
+  edit plans: List<Plans>,
+) {
+  proved require settings.view is not :single and units.all(unit => unit.fits_page(settings))
+  proved require is_traffic(units, settings, route, traffic, start)
+  proved require reach.is_measured(units, settings, start)
+  proved require leaps == leaps_from(route, start, route.size)
+  proved require every leap in leaps { leap.last < units.size }
+  proved require are_allowed(units, settings, :left, start, pages)
+  proved require are_planned(units, settings, route, plans, start + 1, start + 1)
+  claim are_planned(units, settings, route, plans, start, start + 1)
+  claim every page in pages { plans[page.end].standing is :current }
+
+  spec before = plans
+  spoil_plans(start, reach.longest, leaps, edit plans)
+  proof spoiled_plans_stand(units, settings, route, before, plans, start, reach)
+  prove are_openings_best(units, settings, route, plans, start + 1)
+
+  for page in pages {
+    invariant are_planned(units, settings, route, plans, start, start + 1)
+
+    if plans[page.end].standing is :current { continue }
+    plan = renewed_plan(units, settings, traffic, page.end, plans)
+    proof renewed_plan_is_least(units, settings, route, traffic, plans, start, page.end, plan)
+    plans[page.end].right = plan
+    plans[page.end].standing = :current
+  }
+}
+
 // Notes what the jumps whose earlier unit is `start` do to the right-hand plans. No page from here
 // or before can face those that are beyond `longest`.
 fn spoil_plans(start: Size, longest: Size, leaps: [Leap], edit plans: List<Plans>) {
@@ -272,6 +283,37 @@ fn spoil_plans(start: Size, longest: Size, leaps: [Leap], edit plans: List<Plans
         facing.standing = :dearer
       }
     }
+  }
+}
+
+// Makes a spoiled right-hand plan again. It keeps its page unless that's in doubt.
+fn renewed_plan(
+  units: [Unit],
+  settings: Settings,
+  traffic: [Traffic],
+  start: Size,
+  plans: [Plans],
+) -> Plan {
+  proved require settings.view is not :single
+  proved require start < units.size and units[start].fits_page(settings)
+  proved require are_short(plans) and traffic.size == plans.size
+  proved require are_measured(units, settings, plans, start)
+  claim if plans[start].standing is :in_doubt {
+    is_best(units, settings, traffic, plans, :right, start, result)
+  } else {
+    result.page == plans[start].right.page
+      and result.cost.faults()
+        == faults_from(units, settings, traffic, plans, :right, start, result.page.end)
+  }
+
+  claim result.page.start == start and result.page.is_measured(units, settings)
+  claim result.cost.has_pages_at_most(2 * (plans.size - start))
+
+  if plans[start].standing is :in_doubt {
+    pages = allowed_pages(units, settings, start, plans[start].reach)
+    best_right_plan(units, settings, traffic, start, pages, plans)
+  } else {
+    best_plan(units, settings, traffic, :right, [plans[start].right.page], plans)
   }
 }
 

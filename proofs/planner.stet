@@ -387,6 +387,23 @@ spec fn are_facing_best(
   }
 }
 
+// Whether the plans from `start` on are ready for a page that starts at `opened`. Those that follow
+// a turn are the best. Each that it could face is as good as its standing says, and has what it
+// takes to renew it.
+spec fn are_planned(
+  units: [Unit],
+  settings: Settings,
+  route: [Passage],
+  plans: [Plans],
+  opened: Int,
+  start: Int,
+) -> Bool {
+  are_openings_best(units, settings, route, plans, start)
+    and are_facing_best(units, settings, route, plans, opened, start)
+    and are_measured(units, settings, plans, start)
+    and are_short(plans)
+}
+
 // Whether only the plans up to `longest` have changed, and only in their standing, as these jumps
 // call for.
 spec fn are_spoiled(
