@@ -64,15 +64,54 @@ fn least_heights(units: [Unit], settings: Settings, start: Size) -> List<Length>
   heights
 }
 
+// The earliest that a page from some unit can end and reach the minimum, and the latest that it can
+// end at all. If it can't reach the minimum, `full` is beyond `longest`.
+data Reach { full: Size, longest: Size }
+
+// Reads a page's reach off the least heights from `start`.
+fn reach_from(units: [Unit], settings: Settings, start: Size, heights: [Length]) -> Reach {
+  proved require start < units.size and units[start].fits_page(settings)
+  proved require are_all_heights(units, settings, start, heights)
+  claim result.is_measured(units, settings, start)
+
+  var full = start + heights.size
+  while full > start and settings.is_filled_by(heights[full - 1 - start]) {
+    invariant every end in full..start + heights.size {
+      is_full_enough(units, settings, start, end)
+    }
+
+    full -= 1
+  }
+
+  prove if full > start {
+    every end in start..full { not is_full_enough(units, settings, start, end) }
+  } by {
+    prove fits_in(units, settings, start, full - 1, heights[full - 1 - start])
+    fewer_are_no_fuller(units, settings, start, full - 1)
+  }
+
+  Reach { full, longest: start + heights.size - 1 }
+}
+
+fn Settings.is_filled_by(self, height: Length) -> Bool {
+  height * 100 >= @min_fullness * @page_height
+}
+
 // Breaks the units from `start` up to `end`, which have to fit on a page, into the most even lines
-// that do.
-fn break_lines(units: [Unit], settings: Settings, start: Size, end: Size) -> List<Row> {
+// that do. `heights` are the least heights from `start`.
+fn break_lines(
+  units: [Unit],
+  settings: Settings,
+  start: Size,
+  end: Size,
+  heights: [Length],
+) -> List<Row> {
   require start <= end <= units.size
   proved require fits_on_page(units, settings, start, end)
+  proved require are_all_heights(units, settings, start, heights)
   claim are_fitting_lines(units, settings, start, end, result)
   claim not can_beat(units, settings, start, end, total_raggedness(units, settings, result))
 
-  heights = least_heights(units, settings, start)
   proof all_fit_a_line(units, settings, start, end, settings.page_height)
   evenest = evenest_lines(units, settings, start, end)
 

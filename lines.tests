@@ -23,7 +23,8 @@ test "a unit that's larger than the page fits nowhere" {
 }
 
 fn line_lengths(units: [Unit], settings: Settings, end: Size) -> List<Int> {
-  break_lines(units, settings, 0, end).map(row => row.end - row.start)
+  heights = least_heights(units, settings, 0)
+  break_lines(units, settings, 0, end, heights).map(row => row.end - row.start)
 }
 
 test "a loose page's units are spread evenly over its lines" {

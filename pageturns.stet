@@ -446,6 +446,7 @@ fn set_page(
   pause: Time?,
 ) -> Page {
   proved require is_allowed_page(units, settings, side is :right, start, end)
+  proved require units[start].fits_page(settings)
   claim result.units.start == start and result.units.end == end
   claim result.is_well_set(units, settings)
   claim result.is_flagged_truly(units, settings, side is :right, pause)
@@ -454,9 +455,9 @@ fn set_page(
 
   after = break_at(units, settings, side, end, pause)
   heights = least_heights(units, settings, start)
-  longest_end = start + heights.size - 1
+  reach = reach_from(units, settings, start, heights)
   preview_size = if after is :hurried_turn(_) {
-    min(settings.max_preview, longest_end - end)
+    min(settings.max_preview, reach.longest - end)
   } else {
     0
   }
@@ -464,7 +465,7 @@ fn set_page(
   preview = Span { start: end, end: end + preview_size }
 
   // The preview flows on from the page's own units, so a line may have some of each.
-  rows = break_lines(units, settings, start, preview.end)
+  rows = break_lines(units, settings, start, preview.end, heights)
   lines = rows.map(row => Line {
     units: Span { start: min(row.start, end), end: min(row.end, end) },
     preview: Span { start: max(row.start, end), end: max(row.end, end) },

@@ -103,10 +103,6 @@ fn Plans.on(self, side: Side) -> Plan {
 // have one of them in view.
 type Standing = current | dearer | in_doubt
 
-// The earliest that a page from some unit can end and reach the minimum, and the latest that it can
-// end at all. If it can't reach the minimum, `full` is beyond `longest`.
-data Reach { full: Size, longest: Size }
-
 // Returns the units of each page of the best layout.
 fn choose_pages(units: [Unit], settings: Settings, route: [Passage], reads: [Reads]) -> List<Span> {
   proved require units.all(unit => unit.fits_page(settings)) and is_route(units, route)
@@ -180,7 +176,7 @@ fn plan_pages(units: [Unit], settings: Settings, route: [Passage], reads: [Reads
     charge_leaps(settings, start, leaps[start], edit traffic)
     prove is_traffic(units, settings, route, traffic, start)
 
-    reach = reach_from(units, settings, start)
+    reach = reach_from(units, settings, start, least_heights(units, settings, start))
     pages = allowed_pages(units, settings, start, reach)
     if settings.view is not :single {
       update_facing(units, settings, route, traffic, start, reach, leaps[start], pages, edit plans)
@@ -353,30 +349,6 @@ fn blank_page(settings: Settings, start: Size) -> MeasuredPage {
   }
 }
 
-fn reach_from(units: [Unit], settings: Settings, start: Size) -> Reach {
-  proved require start < units.size and units[start].fits_page(settings)
-  claim result.is_measured(units, settings, start)
-
-  heights = least_heights(units, settings, start)
-  var full = start + heights.size
-  while full > start and settings.is_filled_by(heights[full - 1 - start]) {
-    invariant every end in full..start + heights.size {
-      is_full_enough(units, settings, start, end)
-    }
-
-    full -= 1
-  }
-
-  prove if full > start {
-    every end in start..full { not is_full_enough(units, settings, start, end) }
-  } by {
-    prove fits_in(units, settings, start, full - 1, heights[full - 1 - start])
-    fewer_are_no_fuller(units, settings, start, full - 1)
-  }
-
-  Reach { full, longest: start + heights.size - 1 }
-}
-
 // Returns each page from `start` that the settings permit, from the shortest to the longest.
 fn allowed_pages(
   units: [Unit],
@@ -426,10 +398,6 @@ fn before_marks(units: [Unit], start: Size, end: Size) -> Size {
   var at = end
   while at > start and units[at - 1].keeps_with_next { at -= 1 }
   at
-}
-
-fn Settings.is_filled_by(self, height: Length) -> Bool {
-  height * 100 >= @min_fullness * @page_height
 }
 
 fn Settings.page_area(self) -> u64 { u64(@page_width) * u64(@page_height) }

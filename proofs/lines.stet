@@ -58,6 +58,25 @@ spec fn are_least_heights(
   }
 }
 
+// The same, where they go on for just as long as the units fit on a page.
+spec fn are_all_heights(units: [Unit], settings: Settings, start: Int, heights: [Length]) -> Bool {
+  1 <= heights.size <= units.size - start + 1
+    and are_least_heights(units, settings, start, heights)
+    and every end in start..units.size + 1 {
+      fits_on_page(units, settings, start, end) == (end < start + heights.size)
+    }
+}
+
+spec fn Reach.is_measured(self, units: [Unit], settings: Settings, start: Int) -> Bool {
+  0 <= start < @longest <= units.size
+    and (every end in start..units.size + 1 {
+      fits_on_page(units, settings, start, end) == (end <= @longest)
+    })
+    and every end in start..@longest + 1 {
+      is_full_enough(units, settings, start, end) == (end >= @full)
+    }
+}
+
 proof fn more_room_fits(
   units: [Unit],
   settings: Settings,

@@ -35,16 +35,6 @@ spec fn MeasuredPage.is_measured(self, units: [Unit], settings: Settings) -> Boo
     and @has_room_for_more == fits_on_page(units, settings, @start, @end + 1)
 }
 
-spec fn Reach.is_measured(self, units: [Unit], settings: Settings, start: Int) -> Bool {
-  0 <= start < @longest <= units.size
-    and (every end in start..units.size + 1 {
-      fits_on_page(units, settings, start, end) == (end <= @longest)
-    })
-    and every end in start..@longest + 1 {
-      is_full_enough(units, settings, start, end) == (end >= @full)
-    }
-}
-
 // Whether the plans from `start` on have the right reach, and the measures of their right-hand
 // page.
 spec fn are_measured(units: [Unit], settings: Settings, plans: [Plans], start: Int) -> Bool {
