@@ -99,6 +99,10 @@ fn Settings.is_filled_by(self, height: Length) -> Bool {
 
 // Breaks the units from `start` up to `end`, which have to fit on a page, into the most even lines
 // that do. `heights` are the least heights from `start`.
+//
+// A quick draft comes first, and stands unless other lines are strictly more even. So it settles
+// ties, and callers rely on the lines that it picks. Only a tight page is broken a second time, by
+// a search that can be slow, and there the draft is the bound that cuts the search short.
 fn break_lines(
   units: [Unit],
   settings: Settings,
@@ -115,15 +119,20 @@ fn break_lines(
   proof all_fit_a_line(units, settings, start, end, settings.page_height)
   evenest = evenest_lines(units, settings, start, end)
 
-  // Of several ways that are equally even, the draft is the one that callers rely on getting.
-  rows = draft_lines(units, settings, start, end, heights, evenest)
-  to_beat = rows.sum(row => row.raggedness(units, settings))
-  proof totals_agree(units, settings, rows)
-  more_even_lines(units, settings, start, end, heights, evenest, to_beat) else rows
+  draft = draft_lines(units, settings, start, end, heights, evenest)
+  to_beat = draft.sum(row => row.raggedness(units, settings))
+  proof totals_agree(units, settings, draft)
+  proof limits_are_met(units, settings, start, end, settings.page_height, to_beat - 1)
+
+  // A page is tight if it's too low for the most even lines of all. On any other, the draft has
+  // them.
+  if to_beat <= evenest[end - start].raggedness { return draft }
+  more_even_lines(units, settings, start, end, heights, evenest, to_beat) else draft
 }
 
-// Quickly finds lines that fit, by taking the most promising row each time, from the foot upward.
-// They can only be beaten if the most even lines of all are too tall.
+// Finds lines that fit, by taking the most promising row each time, from the foot upward. How it
+// ranks the rows decides which of several equally even ways a page gets. No claim covers that, but
+// tests/record.tests does.
 fn draft_lines(
   units: [Unit],
   settings: Settings,
@@ -176,7 +185,8 @@ fn draft_lines(
   rows.reversed()
 }
 
-// What some lines add up to.
+// What some lines add up to. The height only serves the draft's ties, between rows that promise
+// equally even lines. Whether lines can fit is decided by `least_heights`.
 data Totals { raggedness: i128 = 0, height: i128 = 0 }
 
 fn Totals.followed_by(self, row: Row, units: [Unit], settings: Settings) -> Totals {

@@ -23,7 +23,7 @@ fn more_even_lines(
   to_beat: i128,
 ) -> List<Row>? {
   proved require are_bounds(units, settings, start, end, heights, evenest)
-    and 0 <= to_beat <= 1 << 120
+    and 0 < to_beat <= 1 << 120
   claim if result is none { not can_beat(units, settings, start, end, to_beat) }
   claim if result is some(rows) {
     are_fitting_lines(units, settings, start, end, rows)
@@ -31,8 +31,6 @@ fn more_even_lines(
       and not can_beat(units, settings, start, end, total_raggedness(units, settings, rows))
   }
 
-  proof limits_are_met(units, settings, start, end, settings.page_height, to_beat - 1)
-  if evenest[end - start].raggedness >= to_beat { return none }
   spec goal = least_limit(units, settings, start, end, to_beat)
 
   // The ways that are still to be followed, by how many units they leave above them.
