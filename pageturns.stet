@@ -9,7 +9,10 @@ part planner
 part route
 part rules
 part tight
+part proofs/best
 part proofs/evenness
+part proofs/flags
+part proofs/fullness
 part proofs/lines
 part proofs/marks
 part proofs/order

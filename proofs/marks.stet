@@ -1,4 +1,4 @@
-// Lemmas about the pairs that are parted, and the pages that end early to keep one together.
+// Lemmas for what `paginate_route` claims of marked pairs.
 
 part of pageturns
 
@@ -85,36 +85,5 @@ proof fn best_keeps_pairs(units: [Unit], settings: Settings, route: [Passage], b
     faults_show_full_pages(units, settings, route, rival)
     faults_show_full_pages(units, settings, route, best)
     jumps_only_cost_turns(settings, route, rival, route.size)
-  }
-}
-
-proof fn short_page_is_excused(units: [Unit], settings: Settings, turned: Bool, page: Span) {
-  require is_allowed_page(units, settings, turned, page.start, page.end)
-  claim is_as_full_as_allowed(units, settings, page)
-
-  if not fits_on_page(units, settings, page.start, page.end + 1) {
-    no_more_fit(units, settings, page.start, page.end + 1)
-  }
-
-  prove every foot in page.end + 1..units.size {
-    if fits_on_page(units, settings, page.start, foot)
-        and not fits_on_page(units, settings, page.start, foot + 1)
-        and not is_full_enough(units, settings, page.start, foot) {
-      every other in page.start..=units.size {
-        if fits_on_page(units, settings, page.start, other) {
-          other <= foot and not is_full_enough(units, settings, page.start, other)
-        }
-      }
-    }
-  } by {
-    no_more_fit(units, settings, page.start, foot + 1)
-    fewer_are_no_fuller(units, settings, page.start, foot)
-  }
-}
-
-proof fn short_pages_are_excused(units: [Unit], settings: Settings, pages: [Span]) {
-  require is_layout(units, settings, pages)
-  claim every number, page in pages { is_as_full_as_allowed(units, settings, page) } by {
-    short_page_is_excused(units, settings, is_turned(settings.view, number), page)
   }
 }

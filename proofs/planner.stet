@@ -128,174 +128,6 @@ spec fn is_best(
     }
 }
 
-spec fn side_of(view: View, number: Int) -> Side {
-  if is_turned(view, number) { :right } else { :left }
-}
-
-// The faults of a page whose opening starts at `opened`, and of the jumps that are charged to it.
-spec fn step_faults(
-  units: [Unit],
-  settings: Settings,
-  route: [Passage],
-  side: Side,
-  opened: Int,
-  start: Int,
-  end: Int,
-) -> Faults {
-  page_faults(
-    units,
-    settings,
-    side is :right,
-    turn_faults(settings, pauses_at(units, route, end)),
-    start,
-    end,
-  )
-    .plus(
-      if side is :right {
-        charged_faults(settings, route, opened, end, route.size)
-      } else {
-        Faults {}
-      }
-    )
-}
-
-// The least faults of any pages from `start` on, if the first is in an opening that starts at
-// `opened`.
-spec fn least_faults(
-  units: [Unit],
-  settings: Settings,
-  route: [Passage],
-  side: Side,
-  opened: Int,
-  start: Int,
-) -> Faults {
-  opaque
-
-  decreases (units.size - start, if side is :right { 1 } else { 0 }, units.size - start + 2)
-
-  if not (0 <= start < units.size) { return Faults {} }
-  least_ending_before(units, settings, route, side, opened, start, units.size + 1) else Faults {}
-}
-
-// The same, of those whose first page ends before `limit`, if there are any.
-spec fn least_ending_before(
-  units: [Unit],
-  settings: Settings,
-  route: [Passage],
-  side: Side,
-  opened: Int,
-  start: Int,
-  limit: Int,
-) -> Faults? {
-  opaque
-
-  decreases (units.size - start, if side is :right { 1 } else { 0 }, limit - start)
-
-  if not (0 <= start < limit <= units.size + 1) { return none }
-  end = limit - 1
-  shorter = least_ending_before(units, settings, route, side, opened, start, end)
-  if not is_allowed_page(units, settings, side is :right, start, end) { return shorter }
-  total = step_faults(units, settings, route, side, opened, start, end).plus(
-    least_faults(
-      units,
-      settings,
-      route,
-      settings.view.side_after(side),
-      if side is :right { end } else { opened },
-      end,
-    )
-  )
-  if shorter is some(least) and least.is_no_worse_than(total) { least } else { total }
-}
-
-// The least faults from `start` on, if the first page ends at `end`.
-spec fn least_with(
-  units: [Unit],
-  settings: Settings,
-  route: [Passage],
-  side: Side,
-  opened: Int,
-  start: Int,
-  end: Int,
-) -> Faults {
-  step_faults(units, settings, route, side, opened, start, end).plus(
-    least_faults(
-      units,
-      settings,
-      route,
-      settings.view.side_after(side),
-      if side is :right { end } else { opened },
-      end,
-    )
-  )
-}
-
-spec fn is_best_end(
-  units: [Unit],
-  settings: Settings,
-  route: [Passage],
-  side: Side,
-  opened: Int,
-  start: Int,
-  end: Int,
-) -> Bool {
-  is_allowed_page(units, settings, side is :right, start, end)
-    and least_with(units, settings, route, side, opened, start, end)
-      == least_faults(units, settings, route, side, opened, start)
-}
-
-proof fn least_of_shorter(
-  units: [Unit],
-  settings: Settings,
-  route: [Passage],
-  side: Side,
-  opened: Int,
-  start: Int,
-  limit: Int,
-) {
-  require 0 <= start <= limit <= units.size + 1
-  decreases limit - start
-
-  spec found = least_ending_before(units, settings, route, side, opened, start, limit)
-  claim every end in start..limit {
-    if is_allowed_page(units, settings, side is :right, start, end) {
-      found is some(least)
-        and least.is_no_worse_than(least_with(units, settings, route, side, opened, start, end))
-    }
-  }
-
-  claim if found is some(least) {
-    any end in start..limit {
-      is_allowed_page(units, settings, side is :right, start, end)
-        and least == least_with(units, settings, route, side, opened, start, end)
-    }
-  }
-
-  if start < limit {
-    least_of_shorter(units, settings, route, side, opened, start, limit - 1)
-  }
-}
-
-// If some page is allowed, it does no better than the least, and there's one that does as well.
-proof fn least_is_least(
-  units: [Unit],
-  settings: Settings,
-  route: [Passage],
-  side: Side,
-  opened: Int,
-  start: Int,
-  end: Int,
-) {
-  require is_allowed_page(units, settings, side is :right, start, end)
-  claim least_faults(units, settings, route, side, opened, start)
-    .is_no_worse_than(least_with(units, settings, route, side, opened, start, end))
-  claim any best in start..=units.size {
-    is_best_end(units, settings, route, side, opened, start, best)
-  }
-
-  least_of_shorter(units, settings, route, side, opened, start, units.size + 1)
-}
-
 spec fn is_least(
   units: [Unit],
   settings: Settings,
@@ -578,249 +410,6 @@ proof fn spoiled_plans_stand(
   } by {
     all_but_first_fit(units, settings, start, at, settings.page_height)
     stays_best(units, settings, route, start, at, plans[at].right.page.end, plans[at].reach)
-  }
-}
-
-// The page that follows a left-hand blank can move to the left, with the blank after it or dropped.
-proof fn left_blank_is_no_better(units: [Unit], settings: Settings, route: [Passage], start: Int) {
-  require is_allowed_page(units, settings, true, start, start)
-  require units.all(unit => unit.fits_page(settings))
-  claim least_faults(units, settings, route, :left, start, start)
-    .is_no_worse_than(least_with(units, settings, route, :left, start, start, start))
-
-  least_is_least(units, settings, route, :right, start, start, start)
-  prove every end in start..=units.size {
-    if is_best_end(units, settings, route, :right, start, start, end) {
-      least_faults(units, settings, route, :left, start, start)
-        .is_no_worse_than(least_with(units, settings, route, :left, start, start, start))
-    }
-  } by {
-    if start < end < units.size {
-      prove fits_on_page(units, settings, end, end + 1)
-      least_is_least(units, settings, route, :right, start, end, end)
-    }
-
-    if start < end {
-      least_is_least(units, settings, route, :left, start, start, end)
-    }
-  }
-}
-
-proof fn last_page_adds_its_faults(
-  units: [Unit],
-  settings: Settings,
-  route: [Passage],
-  pages: [Span],
-) {
-  require is_route(units, route), pages.size > 0, covers(pages, 0, pages[pages.size - 1].end)
-
-  spec number = pages.size - 1
-  claim faults(units, settings, route, pages)
-    == faults(units, settings, route, pages[..number]).plus(
-      step_faults(
-        units,
-        settings,
-        route,
-        side_of(settings.view, number),
-        opening_start(settings.view, pages[..number]),
-        pages[number].start,
-        pages[number].end,
-      )
-    )
-
-  last_page_adds_its_jumps(settings, route, pages, route.size)
-}
-
-// Switching to the best pages after some of a layout's is no worse than switching after more.
-proof fn least_beats_prefix(
-  units: [Unit],
-  settings: Settings,
-  route: [Passage],
-  pages: [Span],
-  end: Int,
-) {
-  require is_route(units, route), covers(pages, 0, end), units.all(unit => unit.fits_page(settings))
-  require every page in pages { is_allowed_page(units, settings, true, page.start, page.end) }
-  decreases pages.size
-  claim least_faults(units, settings, route, settings.view.first_side(), 0, 0).is_no_worse_than(
-    faults(units, settings, route, pages).plus(
-      least_faults(
-        units,
-        settings,
-        route,
-        side_of(settings.view, pages.size),
-        opening_start(settings.view, pages),
-        end,
-      )
-    )
-  )
-
-  if pages.last() is some(page) {
-    earlier = pages[..pages.size - 1]
-    side = side_of(settings.view, earlier.size)
-    least_beats_prefix(units, settings, route, earlier, page.start)
-    last_page_adds_its_faults(units, settings, route, pages)
-    if page.start == page.end and side is :left {
-      left_blank_is_no_better(units, settings, route, page.start)
-    } else {
-      least_is_least(
-        units,
-        settings,
-        route,
-        side,
-        opening_start(settings.view, earlier),
-        page.start,
-        page.end,
-      )
-    }
-  }
-}
-
-proof fn faults_count_hurried_ends(
-  units: [Unit],
-  settings: Settings,
-  route: [Passage],
-  pages: [Span],
-) {
-  decreases pages.size
-  claim faults_of_pages(units, settings, route, pages).hurried_turns
-    == hurried_page_ends(units, settings, route, pages)
-
-  if pages.size > 0 {
-    faults_count_hurried_ends(units, settings, route, pages[..pages.size - 1])
-  }
-}
-
-proof fn faults_count_hurried_turns(
-  units: [Unit],
-  settings: Settings,
-  route: [Passage],
-  pages: [Span],
-) {
-  claim faults(units, settings, route, pages).hurried_turns
-    == hurried_turns(units, settings, route, pages)
-
-  faults_count_hurried_ends(units, settings, route, pages)
-  faults_count_hurried_jumps(settings, route, pages, route.size)
-}
-
-proof fn flags_count_hurried_ends(
-  units: [Unit],
-  settings: Settings,
-  route: [Passage],
-  pages: [Page],
-  spans: [Span],
-) {
-  require spans == pages.map(page => page.units)
-  require every number, page in pages {
-    page.is_flagged_truly(
-      units,
-      settings,
-      is_turned(settings.view, number),
-      shortest_pause(units, route, page.units.end),
-    )
-  }
-
-  decreases pages.size
-  claim pages.sum(page => if page.after is :hurried_turn(_) {
-    times_hurried(units, settings, route, page.units.end)
-  } else {
-    0
-  }) == hurried_page_ends(units, settings, route, spans)
-
-  if pages.last() is some(last) {
-    shortest_pause_decides(units, settings, route, last.units.end)
-    flags_count_hurried_ends(
-      units,
-      settings,
-      route,
-      pages[..pages.size - 1],
-      spans[..pages.size - 1],
-    )
-  }
-}
-
-proof fn no_count_means_no_flags(
-  units: [Unit],
-  settings: Settings,
-  route: [Passage],
-  pages: [Page],
-  jumps: [Jump],
-) {
-  require every number, page in pages {
-    page.is_flagged_truly(
-      units,
-      settings,
-      is_turned(settings.view, number),
-      shortest_pause(units, route, page.units.end),
-    )
-  }
-
-  spec at_ends = pages.sum(page => if page.after is :hurried_turn(_) {
-    times_hurried(units, settings, route, page.units.end)
-  } else {
-    0
-  })
-
-  spec in_jumps = jumps.count(jump => jump.kind is :hurried_turn(_))
-  claim if at_ends + in_jumps <= 0 {
-    not pages.any(page => page.after is :hurried_turn(_))
-      and not jumps.any(jump => jump.kind is :hurried_turn(_))
-  }
-}
-
-proof fn least_beats_all(units: [Unit], settings: Settings, route: [Passage], best: [Span]) {
-  require is_route(units, route), units.all(unit => unit.fits_page(settings))
-  require faults(units, settings, route, best)
-    == least_faults(units, settings, route, settings.view.first_side(), 0, 0)
-  claim every rival: List<Span> {
-    if is_rival(units, settings, rival) {
-      hurried_turns(units, settings, route, best) <= hurried_turns(units, settings, route, rival)
-        and faults(units, settings, route, best)
-          .is_no_worse_than(faults(units, settings, route, rival))
-    }
-  } by {
-    faults_count_hurried_turns(units, settings, route, best)
-    least_beats_prefix(units, settings, route, rival, units.size)
-  }
-}
-
-// Pages that are all full and never hurried are just those with none of the four worst faults.
-proof fn faults_show_full_pages(
-  units: [Unit],
-  settings: Settings,
-  route: [Passage],
-  pages: [Span],
-) {
-  require every page in pages { page.end <= units.size }
-  decreases pages.size
-
-  spec total = faults_of_pages(units, settings, route, pages)
-  claim total.hurried_turns >= 0 and total.missing_time >= 0
-  claim total.hurried_turns > 0 or total.missing_time == 0
-  claim total.blanks >= 0 and total.underfull_pages >= 0
-  claim are_all_full(units, settings, pages) == (total.blanks + total.underfull_pages == 0)
-
-  if pages.size > 0 {
-    faults_show_full_pages(units, settings, route, pages[..pages.size - 1])
-  }
-}
-
-proof fn best_keeps_pages_full(units: [Unit], settings: Settings, route: [Passage], best: [Span]) {
-  require is_layout(units, settings, best)
-  claim every rival: List<Span> {
-    if is_rival(units, settings, rival)
-        and faults(units, settings, route, best)
-          .is_no_worse_than(faults(units, settings, route, rival))
-        and are_all_full(units, settings, rival)
-        and hurried_turns(units, settings, route, rival) == 0 {
-      are_all_full(units, settings, best)
-    }
-  } by {
-    faults_count_hurried_turns(units, settings, route, rival)
-    faults_show_full_pages(units, settings, route, rival)
-    faults_show_full_pages(units, settings, route, best)
-    jumps_only_cost_turns(settings, route, rival, route.size)
   }
 }
 

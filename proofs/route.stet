@@ -37,20 +37,6 @@ spec fn are_counted_up_to(
   }
 }
 
-// A turn's shortest pause is too short just when it's hurried on some time through.
-proof fn shortest_pause_decides(units: [Unit], settings: Settings, route: [Passage], end: Int) {
-  spec hurried = is_hurried(settings, true, shortest_pause(units, route, end))
-  claim hurried == is_ever_short_of_time(units, settings, route, end)
-  claim hurried == (times_hurried(units, settings, route, end) > 0)
-}
-
-proof fn turns_are_made_once(units: [Unit], settings: Settings) {
-  claim every end: Int {
-    times_hurried(units, settings, [], end)
-      == if is_ever_short_of_time(units, settings, [], end) { 1 } else { 0 }
-  }
-}
-
 // Whether these are the faults of at most `count` jumps, and of nothing else.
 spec fn Faults.are_of_jumps(self, count: Int) -> Bool {
   0 <= @hurried_turns <= @jump_turns <= max(count, 0)
@@ -277,50 +263,4 @@ proof fn turn_unless_in_view(
   claim has_turn_between(view, pages, from, to) == not are_in_view(view, from_page, to_page)
 
   ends_are_in_order(pages, pages.last()?.end else 0)
-}
-
-proof fn crossed_breaks_are_turns(
-  units: [Unit],
-  settings: Settings,
-  route: [Passage],
-  pages: [Page],
-  spans: [Span],
-) {
-  require spans == pages.map(page => page.units)
-  require every number, page in pages {
-    page.is_flagged_truly(
-      units,
-      settings,
-      is_turned(settings.view, number),
-      shortest_pause(units, route, page.units.end),
-    )
-  }
-
-  claim every at in 0..route.size {
-    every unit in 1..units.size {
-      if reads_on(route, at, unit) and has_turn_between(settings.view, spans, unit - 1, unit) {
-        pages.any(
-          page => page.units.end == unit
-            and if is_ever_short_of_time(units, settings, route, unit) {
-              page.after is :hurried_turn(_)
-            } else {
-              page.after is :turn
-            }
-        )
-      }
-    }
-  }
-
-  claim every number, page in pages {
-    (page.after is :hurried_turn(_))
-      == (is_turned(settings.view, number)
-        and is_ever_short_of_time(units, settings, route, page.units.end))
-  }
-
-  prove every page in pages {
-    is_hurried(settings, true, shortest_pause(units, route, page.units.end))
-      == is_ever_short_of_time(units, settings, route, page.units.end)
-  } by {
-    shortest_pause_decides(units, settings, route, page.units.end)
-  }
 }
