@@ -158,16 +158,7 @@ pub fn paginate(units: [Unit], settings: Settings) -> List<Page> fails UnitTooLa
   claim if succeeds { result == paginate_route(units, settings, []).pages }
 
   // With no route, every turn is made once.
-  claim if succeeds {
-    every number, page in result {
-      page.is_flagged_truly(
-        units,
-        settings,
-        is_turned(settings.view, number),
-        shortest_pause(units, [], page.units.end),
-      )
-    }
-  }
+  claim if succeeds { are_flagged_truly(units, settings, [], result) }
 
   claim if succeeds {
     every rival: List<Span> {
@@ -203,21 +194,15 @@ pub fn paginate_route(units: [Unit], settings: Settings, route: [Passage]) -> La
   claim if fails UnitTooLarge { index } { index == too_large }
   claim if fails InvalidPassage { index } { index == invalid and too_large is none }
 
-  claim if succeeds {
-    is_layout(units, settings, result.pages.map(page => page.units))
-  }
+  claim if succeeds { is_layout(units, settings, spans_of(result.pages)) }
 
   claim if succeeds {
-    every number, page in result.pages {
-      page.is_well_set(units, settings)
-        and page.is_flagged_truly(
-          units,
-          settings,
-          is_turned(settings.view, number),
-          shortest_pause(units, route, page.units.end),
-        )
-        and page.has_right_preview(units, settings)
-    }
+    every page in result.pages { page.is_well_set(units, settings) }
+  }
+
+  claim if succeeds { are_flagged_truly(units, settings, route, result.pages) }
+  claim if succeeds {
+    every page in result.pages { page.has_right_preview(units, settings) }
   }
 
   claim if succeeds {
@@ -231,7 +216,7 @@ pub fn paginate_route(units: [Unit], settings: Settings, route: [Passage]) -> La
 
   claim if succeeds {
     every jump in result.jumps {
-      jump.is_reported_truly(settings, route, result.pages.map(page => page.units))
+      jump.is_reported_truly(settings, route, spans_of(result.pages))
     }
   }
 
@@ -270,12 +255,7 @@ pub fn paginate_route(units: [Unit], settings: Settings, route: [Passage]) -> La
     every at in 0..route.size {
       every unit in 1..units.size {
         if reads_on(route, at, unit)
-            and has_turn_between(
-              settings.view,
-              result.pages.map(page => page.units),
-              unit - 1,
-              unit,
-            ) {
+            and has_turn_between(settings.view, spans_of(result.pages), unit - 1, unit) {
           result.pages.any(
             page => page.units.end == unit
               and if is_ever_short_of_time(units, settings, route, unit) {
@@ -323,7 +303,7 @@ pub fn paginate_route(units: [Unit], settings: Settings, route: [Passage]) -> La
   claim if succeeds {
     every rival: List<Span> {
       if is_rival(units, settings, rival) {
-        faults(units, settings, route, result.pages.map(page => page.units))
+        faults(units, settings, route, spans_of(result.pages))
           .is_no_worse_than(faults(units, settings, route, rival))
       }
     }
@@ -340,7 +320,7 @@ pub fn paginate_route(units: [Unit], settings: Settings, route: [Passage]) -> La
       if is_rival(units, settings, rival)
           and are_all_full(units, settings, rival)
           and hurried_turns(units, settings, route, rival) == 0 {
-        are_all_full(units, settings, result.pages.map(page => page.units))
+        are_all_full(units, settings, spans_of(result.pages))
       }
     }
   }
@@ -350,10 +330,9 @@ pub fn paginate_route(units: [Unit], settings: Settings, route: [Passage]) -> La
   claim if succeeds {
     every rival: List<Span> {
       if is_rival(units, settings, rival)
-          and faults(units, settings, route, rival).is_no_graver_than(
-            faults(units, settings, route, result.pages.map(page => page.units))
-          ) {
-        parted_pairs(units, result.pages.map(page => page.units), units.size)
+          and faults(units, settings, route, rival)
+            .is_no_graver_than(faults(units, settings, route, spans_of(result.pages))) {
+        parted_pairs(units, spans_of(result.pages), units.size)
           <= parted_pairs(units, rival, units.size)
       }
     }
@@ -367,7 +346,7 @@ pub fn paginate_route(units: [Unit], settings: Settings, route: [Passage]) -> La
           and are_all_full(units, settings, rival)
           and hurried_turns(units, settings, route, rival) == 0
           and keeps_all_pairs(units, rival) {
-        keeps_all_pairs(units, result.pages.map(page => page.units))
+        keeps_all_pairs(units, spans_of(result.pages))
       }
     }
   }
@@ -384,15 +363,10 @@ pub fn paginate_route(units: [Unit], settings: Settings, route: [Passage]) -> La
   spans = choose_pages(units, settings, route, reads)
   var pages = List<Page>(), side = settings.view.first_side()
   for at, span in spans {
-    invariant pages.map(page => page.units) == spans[..at] and side == side_of(settings.view, at)
-    invariant every number, page in pages {
+    invariant spans_of(pages) == spans[..at] and side == side_of(settings.view, at)
+    invariant are_flagged_truly(units, settings, route, pages)
+    invariant every page in pages {
       page.is_well_set(units, settings)
-        and page.is_flagged_truly(
-          units,
-          settings,
-          is_turned(settings.view, number),
-          shortest_pause(units, route, page.units.end),
-        )
         and page.has_right_preview(units, settings)
         and page.is_even(units, settings)
     }
@@ -402,12 +376,13 @@ pub fn paginate_route(units: [Unit], settings: Settings, route: [Passage]) -> La
   }
 
   // This is what lets the lemmas about the spans speak of the pages.
-  prove pages.map(page => page.units) == spans
+  prove spans_of(pages) == spans
   proof least_beats_all(units, settings, route, spans)
   proof flags_count_hurried_ends(units, settings, route, pages, spans)
   proof best_keeps_pages_full(units, settings, route, spans)
   proof short_pages_are_excused(units, settings, spans)
   proof best_keeps_pairs(units, settings, route, spans)
+  proof hurried_flags_follow_pauses(units, settings, route, pages)
   proof crossed_breaks_are_turns(units, settings, route, pages, spans)
   proof pages_are_in_order(pages, units.size)
   proof previews_come_last(units, settings, pages)

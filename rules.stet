@@ -111,6 +111,9 @@ spec fn is_as_full_as_allowed(units: [Unit], settings: Settings, page: Span) -> 
     }
 }
 
+// The units of each page, which is all that a rival layout has.
+spec fn spans_of(pages: [Page]) -> [Span] { pages.map(page => page.units) }
+
 // Whether the spans follow each other from `start` to `end`, with no gap and no overlap.
 spec fn covers(spans: [Span], start: Int, end: Int) -> Bool {
   (spans.last()?.end else start) == end and every at, span in spans {
@@ -447,6 +450,7 @@ spec fn faults(units: [Unit], settings: Settings, route: [Passage], pages: [Span
     .plus(faults_of_jumps(settings, route, pages, route.size))
 }
 
+// Whether `after` says just what follows the page, and the time that a hurried turn lacks.
 spec fn Page.is_flagged_truly(
   self,
   units: [Unit],
@@ -463,6 +467,23 @@ spec fn Page.is_flagged_truly(
       and is_hurried(settings, turned, shortest)
       and shortest is some(pause)
       and missing == settings.turn_time - pause
+  }
+}
+
+// The same of every page, going by its place in the layout and the route's pauses at its end.
+spec fn are_flagged_truly(
+  units: [Unit],
+  settings: Settings,
+  route: [Passage],
+  pages: [Page],
+) -> Bool {
+  every number, page in pages {
+    page.is_flagged_truly(
+      units,
+      settings,
+      is_turned(settings.view, number),
+      shortest_pause(units, route, page.units.end),
+    )
   }
 }
 

@@ -16,6 +16,27 @@ proof fn turns_are_made_once(units: [Unit], settings: Settings) {
   }
 }
 
+proof fn hurried_flags_follow_pauses(
+  units: [Unit],
+  settings: Settings,
+  route: [Passage],
+  pages: [Page],
+) {
+  require are_flagged_truly(units, settings, route, pages)
+  claim every number, page in pages {
+    (page.after is :hurried_turn(_))
+      == (is_turned(settings.view, number)
+        and is_ever_short_of_time(units, settings, route, page.units.end))
+  }
+
+  prove every page in pages {
+    is_hurried(settings, true, shortest_pause(units, route, page.units.end))
+      == is_ever_short_of_time(units, settings, route, page.units.end)
+  } by {
+    shortest_pause_decides(units, settings, route, page.units.end)
+  }
+}
+
 proof fn crossed_breaks_are_turns(
   units: [Unit],
   settings: Settings,
@@ -23,15 +44,8 @@ proof fn crossed_breaks_are_turns(
   pages: [Page],
   spans: [Span],
 ) {
-  require spans == pages.map(page => page.units)
-  require every number, page in pages {
-    page.is_flagged_truly(
-      units,
-      settings,
-      is_turned(settings.view, number),
-      shortest_pause(units, route, page.units.end),
-    )
-  }
+  require spans == spans_of(pages)
+  require are_flagged_truly(units, settings, route, pages)
 
   claim every at in 0..route.size {
     every unit in 1..units.size {
@@ -48,18 +62,7 @@ proof fn crossed_breaks_are_turns(
     }
   }
 
-  claim every number, page in pages {
-    (page.after is :hurried_turn(_))
-      == (is_turned(settings.view, number)
-        and is_ever_short_of_time(units, settings, route, page.units.end))
-  }
-
-  prove every page in pages {
-    is_hurried(settings, true, shortest_pause(units, route, page.units.end))
-      == is_ever_short_of_time(units, settings, route, page.units.end)
-  } by {
-    shortest_pause_decides(units, settings, route, page.units.end)
-  }
+  hurried_flags_follow_pauses(units, settings, route, pages)
 }
 
 proof fn flags_count_hurried_ends(
@@ -69,15 +72,8 @@ proof fn flags_count_hurried_ends(
   pages: [Page],
   spans: [Span],
 ) {
-  require spans == pages.map(page => page.units)
-  require every number, page in pages {
-    page.is_flagged_truly(
-      units,
-      settings,
-      is_turned(settings.view, number),
-      shortest_pause(units, route, page.units.end),
-    )
-  }
+  require spans == spans_of(pages)
+  require are_flagged_truly(units, settings, route, pages)
 
   decreases pages.size
   claim pages.sum(page => if page.after is :hurried_turn(_) {
@@ -105,14 +101,7 @@ proof fn no_count_means_no_flags(
   pages: [Page],
   jumps: [Jump],
 ) {
-  require every number, page in pages {
-    page.is_flagged_truly(
-      units,
-      settings,
-      is_turned(settings.view, number),
-      shortest_pause(units, route, page.units.end),
-    )
-  }
+  require are_flagged_truly(units, settings, route, pages)
 
   spec at_ends = pages.sum(page => if page.after is :hurried_turn(_) {
     times_hurried(units, settings, route, page.units.end)

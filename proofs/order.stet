@@ -14,7 +14,7 @@ proof fn lines_are_in_order(lines: [Line], start: Int, end: Int) {
 }
 
 proof fn pages_are_in_order(pages: [Page], end: Int) {
-  require covers(pages.map(page => page.units), 0, end)
+  require covers(spans_of(pages), 0, end)
   require every page in pages {
     covers(page.lines.map(line => line.units), page.units.start, page.units.end)
   }
