@@ -188,56 +188,27 @@ pub fn paginate_route(units: [Unit], settings: Settings, route: [Passage]) -> La
   spec invalid =
     route.find_where(passage => passage.end <= passage.start or passage.end > units.size)
 
+  // Calls and refusals.
+
   claim never panics
   claim terminates
   claim fails == (too_large is not none or invalid is not none)
   claim if fails UnitTooLarge { index } { index == too_large }
   claim if fails InvalidPassage { index } { index == invalid and too_large is none }
 
+  // Pages.
+
+  // The pages hold the units in order, and the settings permit each of them.
   claim if succeeds { is_layout(units, settings, spans_of(result.pages)) }
-
-  claim if succeeds {
-    every page in result.pages { page.is_well_set(units, settings) }
-  }
-
-  claim if succeeds { are_flagged_truly(units, settings, route, result.pages) }
-  claim if succeeds {
-    every page in result.pages { page.has_right_preview(units, settings) }
-  }
-
-  claim if succeeds {
-    every page in result.pages { page.is_even(units, settings) }
-  }
-
-  claim if succeeds {
-    result.jumps.map(jump => jump.passage)
-      == range_list(0, route.size).filter(at => is_jump(route, at))
-  }
-
-  claim if succeeds {
-    every jump in result.jumps {
-      jump.is_reported_truly(settings, route, spans_of(result.pages))
-    }
-  }
 
   // A reader who goes through every line never skips a unit or repeats one.
   claim if succeeds {
     result.pages.flat_map(page => performed(page.lines)) == range_list(0, units.size)
   }
 
-  // A reader who goes down a page never meets its preview before the last of its own units.
+  // A reader never gets an underfull page that could have been filled, or have finished the piece.
   claim if succeeds {
-    every page in result.pages {
-      seen(page.lines) == range_list(page.units.start, page.preview.end)
-    }
-  }
-
-  // A reader is never told to turn a page that faces the next, or to stop before the last page.
-  claim if succeeds {
-    every number, page in result.pages {
-      (page.after is :end) == (number == result.pages.size - 1)
-        and (is_turned(settings.view, number) or page.after is :facing | :end)
-    }
+    every page in result.pages { is_as_full_as_allowed(units, settings, page.units) }
   }
 
   // A reader is never made to turn to a blank page, or left to finish on one.
@@ -246,6 +217,30 @@ pub fn paginate_route(units: [Unit], settings: Settings, route: [Passage]) -> La
       if page.units.start == page.units.end {
         page.after is not :end and (number == 0 or result.pages[number - 1].after is :facing)
       }
+    }
+  }
+
+  // Lines.
+
+  // Each page's lines stay inside it, and no others that would are more even.
+  claim if succeeds {
+    every page in result.pages { page.is_well_set(units, settings) }
+  }
+
+  claim if succeeds {
+    every page in result.pages { page.is_even(units, settings) }
+  }
+
+  // Turns at the ends of pages.
+
+  // Each page says what follows it, and a hurried turn says what its shortest pause lacks.
+  claim if succeeds { are_flagged_truly(units, settings, route, result.pages) }
+
+  // A reader is never told to turn a page that faces the next, or to stop before the last page.
+  claim if succeeds {
+    every number, page in result.pages {
+      (page.after is :end) == (number == result.pages.size - 1)
+        and (is_turned(settings.view, number) or page.after is :facing | :end)
     }
   }
 
@@ -279,6 +274,45 @@ pub fn paginate_route(units: [Unit], settings: Settings, route: [Passage]) -> La
     }
   }
 
+  // Jumps.
+
+  // Each jump is reported once and in order, with its pages and what it asks of the reader.
+  claim if succeeds {
+    result.jumps.map(jump => jump.passage)
+      == range_list(0, route.size).filter(at => is_jump(route, at))
+  }
+
+  claim if succeeds {
+    every jump in result.jumps {
+      jump.is_reported_truly(settings, route, spans_of(result.pages))
+    }
+  }
+
+  // Previews.
+
+  // Only a hurried turn has a preview, and it's as long as fits and is allowed.
+  claim if succeeds {
+    every page in result.pages { page.has_right_preview(units, settings) }
+  }
+
+  // A reader who goes down a page never meets its preview before the last of its own units.
+  claim if succeeds {
+    every page in result.pages {
+      seen(page.lines) == range_list(page.units.start, page.preview.end)
+    }
+  }
+
+  // The choice of layout, from the worst fault down.
+
+  // No layout that the settings permit has fewer hurried turns.
+  claim if succeeds {
+    every rival: List<Span> {
+      if is_rival(units, settings, rival) {
+        result.hurried_turns(units, settings, route) <= hurried_turns(units, settings, route, rival)
+      }
+    }
+  }
+
   // A reader is never hurried, at a page's end or in a jump, if some layout has time for every
   // turn.
   claim if succeeds {
@@ -290,16 +324,7 @@ pub fn paginate_route(units: [Unit], settings: Settings, route: [Passage]) -> La
     }
   }
 
-  // No layout that the settings permit has fewer hurried turns.
-  claim if succeeds {
-    every rival: List<Span> {
-      if is_rival(units, settings, rival) {
-        result.hurried_turns(units, settings, route) <= hurried_turns(units, settings, route, rival)
-      }
-    }
-  }
-
-  // Nor does any win one of the tie-breaks.
+  // No layout that the settings permit wins one of the tie-breaks.
   claim if succeeds {
     every rival: List<Span> {
       if is_rival(units, settings, rival) {
@@ -307,11 +332,6 @@ pub fn paginate_route(units: [Unit], settings: Settings, route: [Passage]) -> La
           .is_no_worse_than(faults(units, settings, route, rival))
       }
     }
-  }
-
-  // A reader never gets an underfull page that could have been filled, or have finished the piece.
-  claim if succeeds {
-    every page in result.pages { is_as_full_as_allowed(units, settings, page.units) }
   }
 
   // A reader never gets a blank page or an underfull one, if full pages leave time for every turn.
@@ -375,19 +395,20 @@ pub fn paginate_route(units: [Unit], settings: Settings, route: [Passage]) -> La
     side = settings.view.side_after(side)
   }
 
-  // This is what lets the lemmas about the spans speak of the pages.
+  jumps = find_jumps(settings, route, spans)
+
+  // This is what lets the lemmas about the spans speak of the pages. They follow the claims' order.
   prove spans_of(pages) == spans
+  proof pages_are_in_order(pages, units.size)
+  proof short_pages_are_excused(units, settings, spans)
+  proof crossed_breaks_are_turns(units, settings, route, pages, spans)
+  proof hurried_flags_follow_pauses(units, settings, route, pages)
+  proof previews_come_last(units, settings, pages)
   proof least_beats_all(units, settings, route, spans)
   proof flags_count_hurried_ends(units, settings, route, pages, spans)
-  proof best_keeps_pages_full(units, settings, route, spans)
-  proof short_pages_are_excused(units, settings, spans)
-  proof best_keeps_pairs(units, settings, route, spans)
-  proof hurried_flags_follow_pauses(units, settings, route, pages)
-  proof crossed_breaks_are_turns(units, settings, route, pages, spans)
-  proof pages_are_in_order(pages, units.size)
-  proof previews_come_last(units, settings, pages)
-  jumps = find_jumps(settings, route, spans)
   proof no_count_means_no_flags(units, settings, route, pages, jumps)
+  proof best_keeps_pages_full(units, settings, route, spans)
+  proof best_keeps_pairs(units, settings, route, spans)
   Layout { pages, jumps }
 }
 
