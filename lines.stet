@@ -75,13 +75,7 @@ fn reach_from(units: [Unit], settings: Settings, start: Size, heights: [Length])
   claim result.is_measured(units, settings, start)
 
   var full = start + heights.size
-  while full > start and settings.is_filled_by(heights[full - 1 - start]) {
-    invariant every end in full..start + heights.size {
-      is_full_enough(units, settings, start, end)
-    }
-
-    full -= 1
-  }
+  while full > start and settings.is_filled_by(heights[full - 1 - start]) { full -= 1 }
 
   prove if full > start {
     every end in start..full { not is_full_enough(units, settings, start, end) }

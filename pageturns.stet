@@ -384,6 +384,8 @@ pub fn paginate_route(units: [Unit], settings: Settings, route: [Passage]) -> La
   var pages = List<Page>(), side = settings.view.first_side()
   for at, span in spans {
     invariant spans_of(pages) == spans[..at] and side == side_of(settings.view, at)
+
+    // What `set_page` claims of one page holds of all those so far.
     invariant are_flagged_truly(units, settings, route, pages)
     invariant every page in pages {
       page.is_well_set(units, settings)

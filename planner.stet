@@ -251,7 +251,6 @@ fn update_facing(
   spec before = plans
   spoil_plans(start, reach.longest, leaps, edit plans)
   proof spoiled_plans_stand(units, settings, route, before, plans, start, reach)
-  prove are_openings_best(units, settings, route, plans, start + 1)
 
   for page in pages {
     invariant are_planned(units, settings, route, plans, start, start + 1)

@@ -32,8 +32,6 @@ proof fn hurried_flags_follow_pauses(
   prove every page in pages {
     is_hurried(settings, true, shortest_pause(units, route, page.units.end))
       == is_ever_short_of_time(units, settings, route, page.units.end)
-  } by {
-    shortest_pause_decides(units, settings, route, page.units.end)
   }
 }
 
