@@ -4,7 +4,8 @@
 None.
 
 ## Rules that must always hold
-1. Whatever the route, every unit appears once and in order, apart from previews, which are set apart.
+1. Whatever the route, every unit appears once and in order, apart from previews, which are given
+   separately.
 2. Nothing runs off the side or the foot of a page. No page but the last is emptier than I allowed,
    unless it's blank, the next unit doesn't fit on it, or it couldn't reach my minimum anyway and ends
    just before the marked units that would have been at its foot. Even then, no layout has fewer pages

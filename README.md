@@ -1,14 +1,25 @@
 # pageturns
 
-Breaks performance material into lines and pages, so that turns fall where the reader has a free
-hand. You measure the units (bars, words, the steps of a recipe) and give the pause after each. The
-package loosens pages or leaves one blank to reach a long pause. Where it can't, it flags the turn as
-hurried and previews what comes next. If you give it the order of performance, it plans for repeats
-and jumps too. You can mark a unit, such as a heading, to be kept with the next. It draws nothing.
+This is a Stet package that breaks music, a speech or a recipe into lines and pages, so that page
+turns fall where the reader has a free hand.
+
+You measure the material in units, such as bars, words or steps, and give the pause after each. The
+package loosens pages, or leaves one blank, to put each turn in a long enough pause. Where it can't,
+it flags the turn as hurried and adds a preview of what comes next. It can also plan for repeats and
+jumps, and keep a heading on the same page as what follows it. It only says where everything goes,
+and the drawing is up to you.
 
 ## Using it
 
-Add the package to a Stet program with `stet add PATH/TO/THIS/FOLDER stage/pageturns`.
+Make a program, and add the package to it.
+
+```sh
+stet new score tool empty
+cd score
+stet add PATH/TO/THIS/FOLDER stage/pageturns
+```
+
+Put this in src/main.stet, and run it with `stet run`.
 
 ```stet
 import stage/pageturns { Settings, Unit, paginate }
@@ -37,6 +48,7 @@ bars 20 to 20
 end
 ```
 
+The first page stops five bars early, so that its turn falls in the rest. For a longer example,
 [demo/main.stet](demo/main.stet) sets a speech on cue cards, with a hurried turn and its preview.
 
 ### Repeats and jumps
@@ -79,10 +91,14 @@ after bar 16, go to page 2: in_view
 
 Without the route, the first page would end at bar 16, and the repeat would need a hurried turn back.
 
+**A jump has only its passage's pause.** The last unit's isn't used, since it may come from a rest in
+the next bar in print. If the reader has that pause before the jump too, give it again on the passage,
+as the example does for bar 16.
+
 ### Keeping units together
 
-Set `keeps_with_next` on a unit that belongs on the same page as the next one, such as a heading or
-a bar that ends in a tie.
+Mark a unit with `keeps_with_next` if it belongs on the same page as the next one, as a heading does,
+or a bar that ends in a tie. The two units are then called a pair.
 
 ```stet
 import stage/pageturns { Settings, Unit, paginate }
@@ -112,12 +128,10 @@ Without the mark there would be two pages, with the heading at the foot of the f
   them together.
 - A pair may still be parted, as it has to be in a run that's longer than a page. That isn't a
   failure, and isn't flagged. [How it chooses](#how-it-chooses) says when it happens.
-- A page that would be under `min_fullness` even with every unit that fits may end just before the
-  marked units at its foot, so long as it keeps a unit. It still counts as one page under the minimum.
 - Marks are only about pages. A line may break after a marked unit, which may also have `ends_line`,
   and a preview may stop on one.
 
-### What you give
+## What you give
 
 A `Unit` has a `width` and a `height`, the `pause` after it (none by default), `ends_line` if the
 next unit has to start a new line, and `keeps_with_next` if the two belong on one page. Both are off
@@ -130,28 +144,29 @@ is still printed once, in order. Going to the next passage is a jump, unless tha
 Then the reader goes straight on, with the longer of the passage's pause and its last unit's. An empty
 route goes straight through.
 
-**A jump has only its passage's pause.** The last unit's isn't used, since it may come from a rest in
-the next bar in print. If the reader has that pause before the jump too, give it again on the passage,
-as the example does for bar 16.
+The `Settings` describe the pages and the reader.
 
 | Setting | Default | Meaning |
 |-|-|-|
 | `page_width`, `page_height` | | The part of a page that's inside its margins. |
 | `turn_time` | | A turn is hurried if its pause is shorter than this. |
 | `view` | `:single` | `:spreads` shows pages 1 and 2 together. `:booklet` shows 1 alone, then 2 and 3. |
-| `min_fullness` | 50 | The percent of a page's height that its units must need, set as tightly as they can be. The last page may be emptier. So may one with no room for the next unit, but only if avoiding that is impossible, or would cost time at a turn or take a blank page. Such a page may also leave the marked units at its foot to the next. |
+| `min_fullness` | 50 | The percent of a page's height that its units must need, except on [short pages](#short-pages). |
 | `allows_blanks` | `true` | Whether a right-hand page may be blank. It has no effect on single pages. |
 | `max_preview` | 2 | The most units in a preview. Zero turns previews off. |
 
-### What you get
+A number that's out of range, such as a negative pause, panics in your own code, where you make the
+`Unit`, `Passage` or `Settings`. So check any that come from outside your program.
+
+## What you get
 
 `paginate` returns a list of pages. It fails with `UnitTooLarge` if a unit is larger than a page.
 
 - `page.units` and `line.units` are spans of positions in your list. `span.slice(items)` picks them
   out of any list that has an item for each unit.
 - `page.preview` is the units that are shown ahead of a hurried turn, and `line.preview` is the part
-  of them on that line. Draw them after the line's own units, and mark them as a cue. They're the
-  next units in print, even where the route jumps away.
+  of them on that line. Draw them after the line's own units, in a style that shows they're a cue.
+  They're the next units in print, even where the route jumps away.
 - `line.width` and `line.height` are the line's natural size, preview included, for you to justify.
 - `page.after` is `:facing`, `:turn`, `:hurried_turn(missing_time)` or `:end`. If the route makes
   the turn several times, this and the preview go by the shortest of its pauses.
@@ -168,44 +183,82 @@ goes past the material. Positions in your lists, and in `pages`, count from 0.
   doesn't put a unit in view.
 - If the route never reads on past a page's end, as before a coda, the turn there is a plain `:turn`.
 
-### How it chooses
+## How it chooses
 
-Of the layouts that the settings permit, it takes the one with the fewest hurried turns. Ties go, in
-this order, to the least missing time, the fewest blanks, the fewest pages under `min_fullness`, the
-fewest parted pairs, the fewest hurried turns with no room for a preview, the fewest jumps that need
-a turn, the fewest pages, the fullest and most even pages before the last, and the longest pauses.
+A layout is *permitted* if its lines fit their pages, it has no blank page unless the settings allow
+one, and its only short pages are those that are [described below](#short-pages). Of those layouts,
+the package takes the best by this list. Each item only matters where all of those above it are tied.
 
-So keeping a marked pair together may cost extra pages, less even ones, a turn in a shorter pause
-that's still long enough, an unhurried turn in a jump, or the room for a preview. It never costs a
-hurried turn, more missing time, a blank or a page under `min_fullness`. If too many pairs are parted,
-try lowering that.
+1. It has the fewest hurried turns.
+2. Those turns lack the least time in total.
+3. It has the fewest blank pages.
+4. It has the fewest short pages, not counting the last.
+5. It parts the fewest pairs.
+6. It has the fewest hurried turns with no room for a preview.
+7. It has the fewest jumps that need a turn.
+8. It has the fewest pages.
+9. Its pages before the last are the fullest and most even.
+10. Its turns fall in the longest pauses.
+
+So one very hurried turn beats two slightly hurried ones, and any gain in a hurried turn's pause,
+however small, is worth a blank page or a looser one. Keeping a pair together may cost anything that's
+lower in the list, but nothing that's higher. If too many pairs are parted, try lowering
+`min_fullness`.
 
 Hurried turns and missing time include jumps, and count each time that the turn is made, by the pause
 that it has then. A page with no room for its preview counts once. The longest pauses are those of the
 unhurried turns at pages' ends. Each counts once, by its shortest pause, if the route makes it at all.
 A parted pair counts once, whether the route performs it many times or never.
 
+Each page then gets the most even lines that fit on it. [NOTES.md](NOTES.md) says how the evenness of
+pages and lines is measured.
+
+### Short pages
+
+A page's fullness is the share of its height that its units need when their lines are set as tightly
+as they can be. Spreading them over more lines doesn't count. A page that has units is *short* if its
+fullness is under `min_fullness`. That's only permitted in three cases, even where another short page
+would reach a pause or keep a pair together.
+
+- It's the last page.
+- The next unit doesn't fit on it.
+- It would be short even with every unit that fits, and wouldn't be the last, and those units would
+  end in a run of marked ones. Then it may end just before that run, so long as it keeps a unit.
+
+In the second and third cases the page counts as one short page, however empty it is. So one very
+empty page beats two that just miss the minimum.
+
+## Speed and memory
+
 The time taken grows with the number of units, times the units on a page, times the units on a line.
-We measured about 0.1 s for 100,000 bars, and 1.5 s for 100,000 words at 570 to a page.
-Very large pages are slow: 40,000 words on one page took 20 s, and 4,000 units on one line took 17 s.
+A route adds a little for each unit that it performs or jumps over. With facing pages, a jump that's
+one or two pages long takes more, by the square of the units on a page. There's no limit on the units
+that a page holds, but the package is made for hundreds, and pages of many thousands are slow. We
+measured these times.
 
-Where a page is too tight for the most even lines of all, the package searches for the best that fit.
-That's quick on real material, but contrived sizes can make it slow, and use up memory. For each unit
-on the page, it may keep as many partial answers as `page_height` has steps. That takes a page where
-many line breaks each trade height for evenness at the same rate. One with 20 such breaks took 0.1 s
-and 70 MB, one with 24 took 1.5 s and 860 MB, and one with 30 ran out of memory. So if sizes come from
-someone that you don't trust, measure heights on a coarse scale, and limit the units on a page.
+| Material | Time |
+|-|-|
+| 2,000 bars at 40 to a page, with 100 jumps | 5 ms |
+| 100,000 bars | 0.1 s |
+| 100,000 words at 570 to a page | 1.5 s |
+| 20,000 words at about 500 to a page, with 1,000 random jumps | 0.3 to 0.6 s, or 0.4 to 0.8 s on facing pages |
+| 10,000 characters at 1,600 to a page, with a refrain at the back that's sung 199 times | 1 to 1.5 s, or 1 to 2 s on facing pages |
+| The same characters on facing pages, with 400 jumps that are one or two pages long | up to 4 s |
+| 4,000 units on one line | 17 s |
+| 40,000 words on one page | 20 s |
 
-A route adds a little for each unit that it performs or jumps over. We measured 5 ms for 2,000 bars
-with 100 jumps, at 40 bars to a page, and these times on larger pages:
+**Sizes from someone that you don't trust can use up your memory.** Where a page is too tight for the
+most even lines of all, the package searches for the best that fit. That's quick on real material. But
+on a contrived page, where many line breaks each trade height for evenness at the same rate, it may
+keep as many partial answers for each unit as `page_height` has steps. A page with 20 such breaks took
+0.1 s and 70 MB, one with 24 took 1.5 s and 860 MB, and one with 30 ran out of memory. So for such
+sizes, measure heights on a coarse scale, and limit the units on a page.
 
-| Material | Single pages | Spreads or a booklet |
-|-|-|-|
-| 10,000 characters at 1,600 to a page, with a refrain at the back that's sung 199 times | 1 to 1.5 s | 1 to 2 s |
-| 20,000 words at about 500 to a page, with 1,000 random jumps | 0.3 to 0.6 s | 0.4 to 0.8 s |
+## Calling it from code that mustn't panic
 
-With facing pages, a jump that's one or two pages long takes more, by the square of the units on a
-page. With 400 of those, the 10,000 characters took up to 4 s.
+A module with `must not panic` can't be released if it calls this package. That line refuses any
+`panic` in the code that it reaches, and the package has some, though it's proved never to get to
+them. Write `claim never panics` on the function that makes the call instead, and Stet will prove it.
 
 ## What's proved
 
@@ -213,10 +266,9 @@ All of this holds for any material, settings and route, given enough memory.
 
 **Pages and lines**
 
-- Every unit appears once and in order, apart from marked previews.
+- Every unit appears once and in order, apart from previews, which are given separately.
 - No line is wider than the page or goes on past `ends_line`, and no page's lines are taller than it.
-- A page is only under `min_fullness` if it's the last, it's blank, the next unit doesn't fit on it, or
-  it couldn't reach the minimum anyway and ends just before the marked units that would be at its foot.
+- A page is only short in the [three cases above](#short-pages).
 - Only the right-hand page in `:spreads` or `:booklet` is ever blank, and only with `allows_blanks`.
   The last page never is, and no turn leads straight to a blank page.
 - No other way to break a page's units and preview into lines that fit is more even than the one that
@@ -237,21 +289,17 @@ All of this holds for any material, settings and route, given enough memory.
 
 **The choice of layout**
 
-The result is only compared with *permitted* layouts, which follow the rules above on size, fullness
-and blanks. So a page can't stop short of `min_fullness` while the next unit fits on it, even to reach
-a pause or keep a marked pair together. The one exception is a page that can't reach the minimum
-anyway, which may end just before the marked units at its foot.
+The result is only compared with [permitted](#how-it-chooses) layouts.
 
 - No permitted layout has fewer hurried turns on the route, jumps included. So if one has none,
   neither does the result.
-- No permitted layout beats the result on the tie-breaks in [How it chooses](#how-it-chooses).
+- No permitted layout beats the result on the rest of the list in [How it chooses](#how-it-chooses).
   Allowing blanks on the left wouldn't give a better one.
-- A marked pair is never parted just to make pages more even, or to save a page that isn't blank. If
-  a permitted layout parts fewer pairs, it's worse on something that ranks higher: hurried turns,
-  missing time, blanks or pages under `min_fullness`.
-- If some layout has no hurried turn, no blank and no page but the last under `min_fullness`, then the
-  same is true of the result. If such a layout also keeps every marked pair together, so does the
-  result.
+- A pair is never parted just to make pages more even, or to save a page that isn't blank. If a
+  permitted layout parts fewer pairs, it's worse on something that ranks higher: hurried turns, missing
+  time, blanks or short pages.
+- If some layout has no hurried turn, no blank and no short page but the last, then the same is true of
+  the result. If such a layout also keeps every pair together, so does the result.
 
 **Calls**
 
@@ -260,23 +308,23 @@ anyway, which may end just before the marked units at its foot.
   material. The failure names the first such unit, or if there's none, the first such passage.
 - `paginate` gives the same pages as `paginate_route` does for an empty route.
 
-The claims are on those two in [pageturns.stet](pageturns.stet), and their terms are in
-[rules.stet](rules.stet). [NOTES.md](NOTES.md) says how fullness and evenness are measured.
+The claims are on those two functions in [pageturns.stet](pageturns.stet), and their terms are in
+[rules.stet](rules.stet). `stet prove` checks them.
 
 ## What's only tested
 
-- That material with no marks gets the very same layout as before there were marks, even where
-  several tie. The answers for 3,000 random pieces are compared with a record of the old ones. That
-  leaves out a passage's pause that's longer than its last unit's, where the next passage follows on,
-  and the lines of two pages that are now more even.
-- `Span.slice`, `Page.is_blank`, the default settings, and the examples above.
-- That 2,000 bars with 100 jumps take under a second in each view, on pages of an ordinary size.
-- That refrains and a few hundred jumps take at most five times as long as no route, in each view, on
-  pages of about 500 words. The same goes for the two pieces in the table above.
+- Where several layouts or ways to break lines tie on everything, the proofs accept any of them. A test
+  holds the choice steady, by comparing the answers for 9,000 random pieces with a record. Those cover
+  routes, marks, pauses between passages and tight pages.
+- `Span.slice`, `Page.is_blank` and the default settings work as described, and the three examples are
+  laid out as shown.
+- A part of 2,000 bars with 100 jumps takes under a second in each view, on pages of an ordinary size.
+- Refrains and a few hundred jumps take at most five times as long as no route, in each view, on pages
+  of about 500 words. So do the 1,000 random jumps and the refrain in the table above. The other
+  figures on speed and memory were only measured.
 
-Small random pieces are also compared with a search through every layout, and pieces of up to 5,000
-bars with a plain planner, with and without routes and marks. Random pages are compared with a search
-through every way to break them into lines.
+As a check on the claims themselves, small random pieces are compared with a search through every
+layout, and pieces of up to 5,000 bars with a plain planner, with and without routes and marks. Random
+pages are compared with a search through every way to break them into lines.
 
-A number that's out of range, such as a negative pause, panics in your own code, where you make the
-`Unit`, `Passage` or `Settings`. So check any that come from outside your program.
+`stet test --scripts` runs all of the tests.
